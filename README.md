@@ -1,0 +1,3 @@
+# Names From the Drowned Village
+
+A language puzzle for the terminal. SPEC.md describes it.

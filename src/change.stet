@@ -1,0 +1,76 @@
+// One sound change, such as "k becomes c before i". The language is spelled with one letter for
+// each sound, so a word is a list of ASCII letters.
+
+pub type Word = List<u8>
+
+// What has to be on one side of a letter for a change to reach it.
+pub type Context = anything | edge | vowel | consonant | one_of(Word)
+
+// What becomes of one letter. It's lost if `to` is none.
+pub data Shift { from: u8, to: u8? }
+
+pub data Change { shifts: List<Shift>, left: Context = :anything, right: Context = :anything }
+
+pub fn letters(text: Str) -> Word { copy text.bytes }
+
+pub fn spell(word: [u8]) -> Text { word.utf8_lossy() }
+
+pub fn is_vowel(letter: u8) -> Bool { letter is 'a' | 'e' | 'i' | 'o' | 'u' }
+
+// Each letter of `from` becomes the one at the same place in `to`.
+pub fn becomes(
+  from: Str,
+  to: Str,
+  left: Context = :anything,
+  right: Context = :anything,
+) -> Change {
+  require from.size == to.size
+
+  Change { shifts: List.filled_by(from.size, i => Shift { from: from[i], to: to[i] }), left, right }
+}
+
+pub fn lost(from: Str, left: Context = :anything, right: Context = :anything) -> Change {
+  Change { shifts: from.bytes.map(letter => Shift { from: letter, to: none }), left, right }
+}
+
+pub fn one_of(text: Str) -> Context { :one_of(letters(text)) }
+
+// `neighbor` is none past either end of the word.
+fn Context.fits(self, neighbor: u8?) -> Bool {
+  match self {
+    :anything => true
+    :edge => neighbor is none
+    :vowel => neighbor is some(letter) and is_vowel(letter)
+    :consonant => neighbor is some(letter) and not is_vowel(letter)
+    :one_of(choices) => neighbor is some(letter) and choices.has(letter)
+  }
+}
+
+// What becomes of a letter depends on that letter and its two neighbors, and on nothing else. So no
+// word can be an exception.
+fn Change.fate(self, previous: u8?, letter: u8, next: u8?) -> u8? {
+  shift = @shifts.first_where(each => each.from == letter) else return letter
+  if @left.fits(previous) and @right.fits(next) { shift.to } else { letter }
+}
+
+// The word's first `count` letters once each has met its fate.
+pub spec fn changed(change: Change, word: [u8], count: Int) -> [u8] {
+  if count <= 0 or count > word.size { return [] }
+  done = changed(change, word, count - 1)
+  fate = change.fate(word.get(count - 2), word[count - 1], word.get(count))
+  if fate is some(letter) { done + [letter] } else { done }
+}
+
+// All the letters change at once, so each is judged by the neighbors that it had before.
+pub fn Change.apply(self, word: [u8]) -> Word {
+  claim result == changed(self, word, word.size)
+
+  var after = Word()
+  for at, letter in word {
+    invariant after == changed(self, word, at)
+
+    if @fate(word.get(at - 1), letter, word.get(at + 1)) is some(kept) { after.push(kept) }
+  }
+
+  after
+}

@@ -1,0 +1,30 @@
+fn after(change: Change, word: Str) -> Text { spell(change.apply(word)) }
+
+test "k softens before i, wherever that is in the word, and nowhere else" {
+  softening = becomes("k", "c", right: one_of("i"))
+  expect after(softening, "kiraki") == "ciraci"
+  expect after(softening, "kaik") == "kaik"
+  expect after(softening, "") == ""
+}
+
+test "each letter of a group has its own result" {
+  voicing = becomes("ptk", "bdg", left: :vowel, right: :vowel)
+  expect after(voicing, "papatakat") == "pabadagat"
+  expect after(voicing, "anta") == "anta"
+}
+
+test "the edge of a word is neither a vowel nor a consonant" {
+  expect after(lost("n", right: :consonant), "nantan") == "natan"
+  expect after(lost("n", right: :vowel), "nantan") == "antan"
+  expect after(lost("h", left: :edge), "haha") == "aha"
+}
+
+test "a change doesn't act on its own result" {
+  expect after(lost("o", right: :edge), "taboo") == "tabo"
+  expect after(becomes("a", "i", left: one_of("i")), "iaa") == "iia"
+}
+
+test "a word without the letter is left alone" (word: List<u8>) {
+  others = word.filter(letter => letter != 'k')
+  expect becomes("k", "c").apply(others) == others
+}
