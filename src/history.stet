@@ -1,0 +1,79 @@
+// A history is a list of sound changes, the earliest first.
+import ./change { Change, Word, changed }
+
+// The word after every change of the history, each applied to what the one before it left.
+pub spec fn descendant(history: [Change], word: [u8]) -> [u8] {
+  last = history.last() else return word
+  earlier = descendant(history[..history.size - 1], word)
+  changed(last, earlier, earlier.size)
+}
+
+// A word needs a change if the change alters it when its turn comes.
+pub spec fn is_needed(history: [Change], word: [u8], turn: Int) -> Bool {
+  0 <= turn < history.size
+    and descendant(history[..turn + 1], word) != descendant(history[..turn], word)
+}
+
+// A word shows a change if its modern form would be different without it.
+pub spec fn is_shown(history: [Change], word: [u8], turn: Int) -> Bool {
+  0 <= turn < history.size
+    and descendant(history[turn + 1..], descendant(history[..turn], word))
+      != descendant(history, word)
+}
+
+pub fn modern(history: [Change], word: [u8]) -> Word {
+  claim result == descendant(history, word)
+
+  var form = copy word
+  for turn, each in history {
+    invariant form == descendant(history[..turn], word)
+
+    form = each.apply(form)
+  }
+
+  form
+}
+
+pub fn needs(history: [Change], word: [u8], turn: Size) -> Bool {
+  require turn < history.size
+  claim result == is_needed(history, word, turn)
+
+  modern(history[..turn + 1], word) != modern(history[..turn], word)
+}
+
+pub fn shows(history: [Change], word: [u8], turn: Size) -> Bool {
+  require turn < history.size
+  claim result == is_shown(history, word, turn)
+
+  modern(history[turn + 1..], modern(history[..turn], word)) != modern(history, word)
+}
+
+// A change that altered a word, and what the word then was.
+pub data Step { turn: Size, form: Word }
+
+pub fn steps(history: [Change], word: [u8]) -> List<Step> {
+  var taken = List<Step>(), form = copy word
+  for turn, each in history {
+    next = each.apply(form)
+    if next != form { taken.push(Step { turn, form: next }) }
+    form = next
+  }
+
+  taken
+}
+
+// The history in which the change at `from` happened at `to` instead.
+pub fn moved(history: [Change], from: Size, to: Size) -> List<Change> {
+  require from < history.size, to < history.size
+
+  var other = copy history
+  other.insert(to, other.remove(from))
+  other
+}
+
+// Whether the word would end differently if the change at `first` had waited for that at `second`.
+pub fn order_matters(history: [Change], word: [u8], first: Size, second: Size) -> Bool {
+  require first < second < history.size
+
+  modern(moved(history, first, second), word) != modern(history, word)
+}
