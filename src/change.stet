@@ -35,6 +35,9 @@ pub fn lost(from: Str, left: Context = :anything, right: Context = :anything) ->
 
 pub fn one_of(text: Str) -> Context { :one_of(letters(text)) }
 
+// The letters that the change acts on.
+pub fn Change.sources(self) -> Word { @shifts.map(shift => shift.from) }
+
 // `neighbor` is none past either end of the word.
 fn Context.fits(self, neighbor: u8?) -> Bool {
   match self {
