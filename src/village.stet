@@ -1,0 +1,69 @@
+// A puzzle: one history, and the streets that reveal it. Only old forms are stored, so the one way
+// to get a modern form is to pass a word through the history.
+import ./change { Change, Word }
+import ./history { descendant, is_needed, is_shown, needs, shows }
+
+// An example is shown beside its modern form. A sign's modern form is for the player to find.
+pub data Street { examples: List<Word>, signs: List<Word> }
+
+// The streets go from the highest to the deepest.
+pub type Village { pub readonly history: List<Change>, pub readonly streets: List<Street> }
+  claim is_inhabited(@streets)
+  claim is_fair(@history, @streets)
+
+pub spec fn is_inhabited(streets: [Street]) -> Bool {
+  streets.size > 0 and every street in streets { street.signs.size > 0 }
+}
+
+// Whether an example on this street, or on a higher one, shows the change.
+pub spec fn is_taught(history: [Change], streets: [Street], depth: Int, turn: Int) -> Bool {
+  any higher in 0..streets.size {
+    higher <= depth and any example in streets[higher].examples { is_shown(history, example, turn) }
+  }
+}
+
+pub spec fn is_fair(history: [Change], streets: [Street]) -> Bool {
+  every depth in 0..streets.size {
+    every sign in streets[depth].signs {
+      every turn in 0..history.size {
+        if is_needed(history, sign, turn) { is_taught(history, streets, depth, turn) }
+      }
+    }
+  }
+}
+
+fn teaches(history: [Change], streets: [Street], depth: Size, turn: Size) -> Bool {
+  require depth < streets.size, turn < history.size
+  claim result == is_taught(history, streets, depth, turn)
+
+  for higher in 0..depth + 1 {
+    for example in streets[higher].examples {
+      if shows(history, example, turn) { return true }
+    }
+  }
+
+  false
+}
+
+// Returns none if there's an empty street, or a sign that needs a change before it has been shown.
+pub fn Village.of(take history: List<Change>, take streets: List<Street>) -> Village? {
+  claim (result is not none) == (is_inhabited(old streets) and is_fair(old history, old streets))
+  claim if result is some(made) { made.history == old history and made.streets == old streets }
+
+  if streets.is_empty() or streets.any(street => street.signs.is_empty()) { return none }
+  for depth, street in streets {
+    for sign in street.signs {
+      for turn in 0..history.size {
+        if needs(history, sign, turn) and not teaches(history, streets, depth, turn) { return none }
+      }
+    }
+  }
+
+  Village { history, streets }
+}
+
+pub fn Village.modern(self, word: [u8]) -> Word {
+  claim result == descendant(@history, word)
+
+  history.modern(@history, word)
+}

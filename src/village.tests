@@ -1,0 +1,32 @@
+import ./change { becomes, letters, lost, one_of, spell }
+
+const two_changes: List<Change> = [becomes("e", "i"), becomes("k", "c", right: one_of("i"))]
+
+fn street_of(examples: [Str], signs: [Str]) -> Street {
+  Street { examples: examples.map(word => letters(word)), signs: signs.map(word => letters(word)) }
+}
+
+test "a sign may rely on the examples of its own street and of higher ones" {
+  streets: List<Street> = [street_of(["kira"], ["maki"]), street_of(["mela"], ["kema"])]
+  made = Village.of(two_changes, streets) else panic("it's fair")
+  expect spell(made.modern("kema")) == "cima"
+}
+
+test "an example on a deeper street comes too late" {
+  streets: List<Street> = [street_of(["kira"], ["kema"]), street_of(["mela"], ["maki"])]
+  expect Village.of(two_changes, streets) is none
+}
+
+test "a change that another one sets off has to be shown too" {
+  expect Village.of(two_changes, [street_of(["mela", "kano"], ["kema"])]) is none
+}
+
+test "an example doesn't count if a later change hides what happened to it" {
+  hiding: List<Change> = [becomes("e", "i"), lost("ei", right: :edge)]
+  expect Village.of(hiding, [street_of(["male"], ["mela"])]) is none
+}
+
+test "a village has streets, and a street has signs" {
+  expect Village.of(two_changes, []) is none
+  expect Village.of(two_changes, [street_of(["kira"], [])]) is none
+}
