@@ -1,0 +1,73 @@
+// Coins words of the old language, from which a village's examples and signs are picked.
+import random { Rng }
+import ./change { Change, Word, is_vowel }
+import ./history
+
+// Short enough to fit on a sign.
+pub const max_word_size = 9
+
+// A sound that's listed twice is twice as common.
+const onsets: List<Text> = [
+  "p", "t", "t", "k", "k", "b", "d", "g", "f", "s", "s", "h", "m", "n", "l", "r", "w", "y",
+]
+
+const nuclei: List<Text> = ["a", "a", "a", "e", "e", "i", "i", "o", "o", "u", "u", "ai", "au"]
+const inner_codas: List<Text> = ["n", "l", "r", "s"]
+const final_codas: List<Text> = ["n", "n", "m", "s", "l", "r", "t", "d", "b", "g"]
+
+// Random syllables spell these now and then, and no family should be called by one.
+const rude_pieces: List<Text> = [
+  "anal", "anus", "arse", "cum", "cun", "dago", "dik", "dild", "fag", "fart", "fuc", "fuk", "homo",
+  "jap", "kike", "kum", "kunt", "nazi", "negr", "nig", "paki", "pedo", "peni", "pis", "porn",
+  "puta", "rape", "semen", "tard", "tit", "turd", "wank", "wog", "wop",
+]
+
+// An old word, its modern form, and the turns of the changes that it needs.
+pub data Entry { word: Word, modern: Word, turns: List<Size> }
+
+// Returns the usable words among so many tries. No two have the same modern form.
+pub fn coin(changes: [Change], tries: Size, edit rng: Rng) -> List<Entry> {
+  var entries = List<Entry>(), moderns = Set<Word>()
+  for _ in 0..tries {
+    word = random_word(edit rng)
+    if word.size > max_word_size or not is_usable(word) { continue }
+
+    steps = history.steps(changes, word)
+    modern = steps.last()?.form else word
+    if moderns.has(modern) or not is_usable(modern) { continue }
+    if steps.any(step => is_rude(step.form)) { continue }
+
+    moderns.add(modern)
+    entries.push(Entry { word, modern, turns: steps.map(step => step.turn) })
+  }
+
+  entries
+}
+
+fn random_word(edit rng: Rng) -> Word {
+  syllables = rng.between(2, 3)
+  var word = Word()
+  for syllable in 1..=syllables {
+    if syllable > 1 or rng.chance(0.85) { word.extend(one_from(onsets, edit rng)) }
+    word.extend(one_from(nuclei, edit rng))
+    if syllable < syllables and rng.chance(0.25) { word.extend(one_from(inner_codas, edit rng)) }
+  }
+
+  if rng.chance(0.4) { word.extend(one_from(final_codas, edit rng)) }
+  word
+}
+
+fn one_from(sounds: [Text], edit rng: Rng) -> Text { sounds[rng.below(sounds.size)] }
+
+// Whether a word is long enough to compare, easy to say and fit to show.
+fn is_usable(word: [u8]) -> Bool {
+  if word.size < 4 or is_rude(word) { return false }
+  for at in 1..word.size {
+    if word[at] == word[at - 1] { return false }
+    if at >= 2 and word[at - 2..at + 1].count(is_vowel) is 0 | 3 { return false }
+  }
+
+  true
+}
+
+fn is_rude(word: [u8]) -> Bool { rude_pieces.any(piece => word.contains(piece)) }
