@@ -77,3 +77,18 @@ pub fn order_matters(history: [Change], word: [u8], first: Size, second: Size) -
 
   modern(moved(history, first, second), word) != modern(history, word)
 }
+
+// Whether the change at `second` reaches the word only because the one at `first` came before it.
+pub fn feeds(history: [Change], word: [u8], first: Size, second: Size) -> Bool {
+  require first < second < history.size
+
+  needs(history, word, second) and not needs(without(history, first), word, second - 1)
+}
+
+pub fn without(history: [Change], turn: Size) -> List<Change> {
+  require turn < history.size
+
+  var other = copy history
+  _ = other.remove(turn)
+  other
+}

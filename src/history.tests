@@ -7,6 +7,7 @@ test "a change can work only because another came first" {
   expect spell(modern([raising, softening], "kema")) == "cima"
   expect spell(modern([softening, raising], "kema")) == "kima"
   expect needs([raising, softening], "kema", 1) and not needs([softening, raising], "kema", 0)
+  expect feeds([raising, softening], "kema", 0, 1) and not feeds([raising, softening], "kime", 0, 1)
   expect order_matters([raising, softening], "kema", 0, 1)
   expect not order_matters([raising, softening], "kime", 0, 1)
 }

@@ -61,13 +61,24 @@ fn one_from(sounds: [Text], edit rng: Rng) -> Text { sounds[rng.below(sounds.siz
 
 // Whether a word is long enough to compare, easy to say and fit to show.
 fn is_usable(word: [u8]) -> Bool {
-  if word.size < 4 or is_rude(word) { return false }
+  if word.size < 4 or is_rude(word) or word.last() is some('h' | 'w' | 'y') { return false }
   for at in 1..word.size {
-    if word[at] == word[at - 1] { return false }
+    if not can_follow(word[at - 1], word[at], is_last: at == word.size - 1) { return false }
     if at >= 2 and word[at - 2..at + 1].count(is_vowel) is 0 | 3 { return false }
   }
 
   true
+}
+
+fn can_follow(first: u8, second: u8, is_last: Bool) -> Bool {
+  if first == second { return false }
+  if is_vowel(first) or is_vowel(second) { return true }
+  if is_last {
+    return first is 'l' | 'n' | 'r' | 's' and second is 'd' | 'k' | 't'
+  }
+
+  if first is 's' | 'h' { return second is 'c' | 'k' | 'm' | 'n' | 'p' | 't' }
+  second is not 'h' | 'l' | 'r' | 'w' | 'y'
 }
 
 fn is_rude(word: [u8]) -> Bool { rude_pieces.any(piece => word.contains(piece)) }

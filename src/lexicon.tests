@@ -3,6 +3,7 @@ import ./change { becomes, lost }
 test "words that are short, hard to say or rude aren't used" {
   expect is_usable("kelta") and is_usable("maus")
   expect not is_usable(each("ji", "kanna", "miila", "kalsta", "maiun", "fagolu"))
+  expect not is_usable(each("nauh", "sely", "kaln", "lanrir", "masha"))
 }
 
 test "each entry has its own modern form, which the history gives it" (seed: u16) {

@@ -84,7 +84,7 @@ pub fn Lineage.turn(self, role: Role) -> Size {
 // The village's number chooses the chain, so that neighboring villages open differently. No two
 // changes act on the same letter, which keeps the examples readable. Returns none if the earlier
 // choices leave no room for a later one.
-pub fn draw(village_number: Size, edit rng: Rng) -> Lineage? {
+pub fn draw(village_number: Int, edit rng: Rng) -> Lineage? {
   chain = chains[(village_number - 1).floor_mod(chains.size)]
   var threads: List<List<Cast>> = [cast_as(chain, [:chain_start, :chain_middle, :chain_end])]
   threads.push(cast_as(try choose(feeding_pairs, threads, edit rng), [:feeder, :fed]))

@@ -1,0 +1,157 @@
+// Makes the village that has a given number, by picking signs and examples for each street.
+import random { Rng }
+import ./change { Change, Word }
+import ./history
+import ./lexicon { Entry }
+import ./lineage { Lineage, Role }
+import ./village { Street, Village }
+
+pub type Number = Int where it >= 1
+
+// Enough that even a chain's rare words turn up.
+const words_to_coin = 20_000
+
+// These let a street's examples fit on the screen together.
+pub const max_example_size = 6
+pub const max_examples = 12
+
+const min_examples = 5
+
+// What a sign has to exercise.
+type Lesson =
+  | change(Role)
+  | feeding(Role, Role)  // the second works only because of the first
+  | too_late             // the late change makes what the early one would have taken
+  | whole_chain
+
+// The number of changes and of letters are only aims.
+data Brief { lesson: Lesson, changes: Size, letters: Size }
+
+fn brief(lesson: Lesson, changes: Size, letters: Size) -> Brief {
+  Brief { lesson, changes, letters }
+}
+
+// Each street's signs, from easy to hard.
+const plan: List<List<Brief>> = [
+  [
+    brief(:change(:chain_end), 1, 5),
+    brief(:change(:chain_end), 1, 6),
+    brief(:change(:chain_end), 1, 8),
+  ],
+  [
+    brief(:change(:lone), 1, 6),
+    brief(:change(:early), 1, 6),
+    brief(:change(:lone), 2, 7),
+    brief(:change(:early), 3, 7),
+  ],
+  [
+    brief(:change(:chain_middle), 1, 6),
+    brief(:feeding(:chain_middle, :chain_end), 2, 6),
+    brief(:change(:chain_middle), 2, 7),
+    brief(:feeding(:chain_middle, :chain_end), 3, 8),
+  ],
+  [
+    brief(:change(:fed), 1, 6),
+    brief(:change(:feeder), 2, 7),
+    brief(:feeding(:feeder, :fed), 2, 7),
+    brief(:feeding(:feeder, :fed), 4, 8),
+  ],
+  [brief(:change(:late), 2, 6), brief(:too_late, 2, 7), brief(:too_late, 4, 8)],
+  [brief(:change(:chain_start), 2, 7), brief(:whole_chain, 3, 7), brief(:whole_chain, 5, 9)],
+]
+
+// The same number always gives the same village. Some histories can't make a good puzzle, as when
+// one change always hides another, so this draws until one does.
+pub fn excavate(number: Number) -> Village {
+  for attempt in 0..1000 {
+    var rng = random.stream(number, attempt)
+    if attempt_village(number, edit rng) is some(made) { return made }
+  }
+
+  panic("most histories make a village")
+}
+
+fn attempt_village(number: Number, edit rng: Rng) -> Village? {
+  drawn = try lineage.draw(number, edit rng)
+  changes = drawn.history()
+  var dig = Dig { drawn, changes, unused: lexicon.coin(changes, words_to_coin, edit rng) }
+  var streets = List<Street>()
+  for depth, briefs in plan {
+    var signs = List<Word>()
+    for each in briefs { signs.push(try dig.take_sign(each, depth)) }
+
+    var examples = try dig.take_examples(depth)
+    rng.shuffle(edit examples)
+    streets.push(Street { examples, signs })
+  }
+
+  Village.of(changes, streets)
+}
+
+// A word is taken out of `unused` when it's picked, so no example gives a sign's answer away.
+type Dig { drawn: Lineage, changes: List<Change>, unused: List<Entry> }
+
+// A word may appear only once every change that it needs is due to be revealed.
+fn Dig.is_ready(self, entry: Entry, depth: Size) -> Bool {
+  entry.turns.all(turn => @drawn.cast[turn].role.street <= depth)
+}
+
+fn Dig.can_be_example(self, entry: Entry, depth: Size) -> Bool {
+  entry.word.size <= max_example_size and @is_ready(entry, depth)
+}
+
+fn Dig.feeds(self, entry: Entry, first: Role, second: Role) -> Bool {
+  (earlier, later) = (@drawn.turn(first), @drawn.turn(second))
+  entry.turns.has(earlier)
+    and entry.turns.has(later)
+    and history.feeds(@changes, entry.word, earlier, later)
+}
+
+fn Dig.exercises(self, entry: Entry, lesson: Lesson) -> Bool {
+  match lesson {
+    :change(role) => entry.turns.has(@drawn.turn(role))
+    :feeding(first, second) => @feeds(entry, first, second)
+    :too_late => entry.turns.has(@drawn.turn(:late))
+      and history.order_matters(@changes, entry.word, @drawn.turn(:early), @drawn.turn(:late))
+    :whole_chain =>
+      @feeds(entry, :chain_start, :chain_middle) and @feeds(entry, :chain_middle, :chain_end)
+  }
+}
+
+// How far a word is from a brief's aims. A sign is better with a decoy, which is a letter that
+// changes in one place and has to be left alone in another.
+fn Dig.misfit(self, entry: Entry, aim: Brief) -> Int {
+  has_decoy =
+    entry.turns.any(turn => @changes[turn].shifts.any(shift => entry.modern.has(shift.from)))
+  4 * (entry.turns.size - aim.changes).abs()
+    + (entry.word.size - aim.letters).abs()
+    + if has_decoy { 0 } else { 2 }
+}
+
+fn Dig.take_sign(edit self, aim: Brief, depth: Size) -> Word? {
+  fitting = positions(@unused, entry => @is_ready(entry, depth) and @exercises(entry, aim.lesson))
+  best = try fitting.min_by(at => @misfit(@unused[at], aim))
+  @unused.remove(best).word
+}
+
+// Each of the street's new changes is shown by itself at least twice.
+fn Dig.take_examples(edit self, depth: Size) -> List<Word>? {
+  roles = Role.all.filter(role => role.street == depth)
+  var examples = List<Word>()
+  while examples.size < min_examples {
+    turn = @drawn.turn(roles[examples.size % roles.size])
+    at = try @unused.find_where(entry => entry.turns == [turn] and @can_be_example(entry, depth))
+    examples.push(@unused.remove(at).word)
+  }
+
+  examples
+}
+
+fn positions(entries: [Entry], is_wanted: fn(Entry) -> Bool) -> List<Size> {
+  var found = List<Size>()
+  for at, entry in entries {
+    if is_wanted(entry) { found.push(at) }
+  }
+
+  found
+}

@@ -1,0 +1,58 @@
+import ./change { becomes, one_of }
+import ./model
+
+// Each chain in the catalogue opens four of these.
+const sample_size = 32
+
+fn expect_good_puzzle(made: Village) {
+  rules = made.history
+  var seen = Set<Size>(), moderns = Set<Word>()
+  for street in made.streets {
+    expect min_examples <= street.examples.size <= max_examples
+    known_before = seen.size
+    for example in street.examples {
+      for turn in model.used(rules, example) {
+        if model.evolve_skipping(rules, turn, example) != model.evolve(rules, example) {
+          seen.add(turn)
+        }
+      }
+    }
+
+    // Each street brings a new change, and its signs use only those that have been seen.
+    expect seen.size > known_before
+    for sign in street.signs {
+      expect model.used(rules, sign).all(turn => seen.has(turn))
+      expect model.evolve(rules, sign) != sign
+    }
+
+    // No word is an exception, and no answer can be copied from another word.
+    for word in street.examples + street.signs {
+      expect made.modern(word) == model.evolve(rules, word)
+      expect not moderns.has(made.modern(word))
+      moderns.add(made.modern(word))
+    }
+  }
+
+  expect seen.size == rules.size
+  expect made.streets[0].signs.all(sign => model.used(rules, sign).size == 1)
+  expect made.streets[2].signs.any(sign => model.longest_chain(rules, sign) >= 2)
+  expect made.streets[5].signs.any(sign => model.longest_chain(rules, sign) >= 3)
+}
+
+test "villages are regular and fair, and get deeper" {
+  set_time_limit(120s)
+  expect_good_puzzle(excavate(each(1..=sample_size)))
+}
+
+test "the largest number makes a village too" { expect_good_puzzle(excavate(Int.max_value())) }
+
+test "the first village opens with k softening before i" {
+  made = excavate(1)
+  turns = model.used(made.history, made.streets[0].signs[0])
+  expect made.history[turns[0]] == becomes("k", "c", right: one_of("i"))
+}
+
+test "a number always gives the same village, and another number another" {
+  expect excavate(7).streets == excavate(7).streets and excavate(7).history == excavate(7).history
+  expect excavate(7).streets != excavate(15).streets
+}

@@ -1,0 +1,62 @@
+// A plain model of sound change, written from the spec's words. It shares only the types with the
+// game.
+import ./change { Change, Context, Word }
+
+// The letters that can stand in a context, where # is the edge of the word.
+fn allowed(context: Context) -> Word {
+  match context {
+    :anything => copy "#abcdefghijklmnopqrstuvwxyz".bytes
+    :edge => copy "#".bytes
+    :vowel => copy "aeiou".bytes
+    :consonant => copy "bcdfghjklmnpqrstvwxyz".bytes
+    :one_of(choices) => choices
+  }
+}
+
+// Marks the letters to lose with a space, and then closes the gaps.
+fn after_one(rule: Change, word: [u8]) -> Word {
+  padded = concat(["#", word, "#"])
+  var marked = copy word
+  for shift in rule.shifts {
+    for at in 0..word.size {
+      is_placed = allowed(rule.left).has(padded[at]) and allowed(rule.right).has(padded[at + 2])
+      if word[at] == shift.from and is_placed { marked[at] = shift.to else ' ' }
+    }
+  }
+
+  marked.filter(letter => letter != ' ')
+}
+
+pub fn evolve(rules: [Change], word: [u8]) -> Word {
+  if rules.is_empty() { copy word } else { evolve(rules[1..], after_one(rules[0], word)) }
+}
+
+pub fn evolve_skipping(rules: [Change], skipped: Size, word: [u8]) -> Word {
+  evolve(rules[skipped + 1..], evolve(rules[..skipped], word))
+}
+
+// The turns at which the word is altered.
+pub fn used(rules: [Change], word: [u8]) -> List<Size> {
+  var turns = List<Size>()
+  for turn in 0..rules.size {
+    if evolve(rules[..turn], word) != evolve(rules[..turn + 1], word) { turns.push(turn) }
+  }
+
+  turns
+}
+
+// The most changes in a row that each reach the word only because of the one before.
+pub fn longest_chain(rules: [Change], word: [u8]) -> Int {
+  turns = used(rules, word)
+  var lengths = List.filled(turns.size, 1)
+  for later in 0..turns.size {
+    for earlier in 0..later {
+      deprived = evolve_skipping(rules[..turns[later]], turns[earlier], word)
+      if after_one(rules[turns[later]], deprived) == deprived {
+        lengths[later] = max(lengths[later], lengths[earlier] + 1)
+      }
+    }
+  }
+
+  lengths.max() else 0
+}
