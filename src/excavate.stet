@@ -4,6 +4,7 @@ import ./change { Change, Word }
 import ./history
 import ./lexicon { Entry }
 import ./lineage { Lineage, Role }
+import ./rivals { Rival }
 import ./village { Street, Village }
 
 pub type Number = Int where it >= 1
@@ -13,9 +14,12 @@ const words_to_coin = 20_000
 
 // These let a street's examples fit on the screen together.
 pub const max_example_size = 6
-pub const max_examples = 12
+pub const max_examples = 10
 
 const min_examples = 5
+
+// How many words to compare when choosing the one that refutes the most rivals.
+const shortlist_size = 12
 
 // What a sign has to exercise.
 type Lesson =
@@ -80,7 +84,7 @@ fn attempt_village(number: Number, edit rng: Rng) -> Village? {
     var signs = List<Word>()
     for each in briefs { signs.push(try dig.take_sign(each, depth)) }
 
-    var examples = try dig.take_examples(depth)
+    var examples = try dig.take_examples(signs, streets, depth)
     rng.shuffle(edit examples)
     streets.push(Street { examples, signs })
   }
@@ -134,17 +138,60 @@ fn Dig.take_sign(edit self, aim: Brief, depth: Size) -> Word? {
   @unused.remove(best).word
 }
 
-// Each of the street's new changes is shown by itself at least twice.
-fn Dig.take_examples(edit self, depth: Size) -> List<Word>? {
+// Each of the street's new changes is shown by itself. Then examples are added until no rival that
+// fits them all, and those of the higher streets, would misread one of the signs.
+fn Dig.take_examples(edit self, signs: [Word], higher: [Street], depth: Size) -> List<Word>? {
   roles = Role.all.filter(role => role.street == depth)
   var examples = List<Word>()
+  for role in roles + roles { examples.push(try @take_plain_example(role, depth)) }
+
+  revealed = @drawn.cast.filter(each => each.role.street <= depth).map(each => each.change)
+  var standing = rivals.of(revealed).filter(rival => signs.any(sign => @refutes(sign, rival)))
+  for example in examples + higher.flat_map(street => street.examples) {
+    standing.retain(rival => not @refutes(example, rival))
+  }
+
+  while not standing.is_empty() {
+    if examples.size == max_examples { return none }
+    example = try @take_refutation(standing, depth)
+    standing.retain(rival => not @refutes(example, rival))
+    examples.push(example)
+  }
+
   while examples.size < min_examples {
-    turn = @drawn.turn(roles[examples.size % roles.size])
-    at = try @unused.find_where(entry => entry.turns == [turn] and @can_be_example(entry, depth))
-    examples.push(@unused.remove(at).word)
+    examples.push(try @take_plain_example(roles[examples.size % roles.size], depth))
   }
 
   examples
+}
+
+fn Dig.take_plain_example(edit self, role: Role, depth: Size) -> Word? {
+  turn = @drawn.turn(role)
+  at = try @unused.find_where(entry => entry.turns == [turn] and @can_be_example(entry, depth))
+  @unused.remove(at).word
+}
+
+fn Dig.refutes(self, word: [u8], rival: Rival) -> Bool {
+  not rival.predicts(word, history.modern(@changes, word))
+}
+
+// Takes a word that refutes the first rival and as many others as it can, with few changes to
+// distract from that.
+fn Dig.take_refutation(edit self, standing: [Rival], depth: Size) -> Word? {
+  var shortlist = List<Size>()
+  for at, entry in @unused {
+    if @can_be_example(entry, depth) and not standing[0].predicts(entry.word, entry.modern) {
+      shortlist.push(at)
+      if shortlist.size == shortlist_size { break }
+    }
+  }
+
+  best = try shortlist.min_by(at => {
+    entry = @unused[at]
+    (standing.count(rival => rival.predicts(entry.word, entry.modern)), entry.turns.size)
+  })
+
+  @unused.remove(best).word
 }
 
 fn positions(entries: [Entry], is_wanted: fn(Entry) -> Bool) -> List<Size> {

@@ -39,9 +39,25 @@ fn expect_good_puzzle(made: Village) {
   expect made.streets[5].signs.any(sign => model.longest_chain(rules, sign) >= 3)
 }
 
-test "villages are regular and fair, and get deeper" {
+// A player whose theory is off in one way, and fits every example so far, still names every sign.
+fn expect_deducible(made: Village) {
+  var examples = List<Word>()
+  for street in made.streets {
+    examples.extend(street.examples)
+    turns = Set.of(examples.flat_map(word => model.used(made.history, word))).keys().sorted()
+    answers = Map.of(examples + street.signs, word => (word, model.evolve(made.history, word)))
+    for rival in rivals.of(turns.map(turn => made.history[turn])) {
+      if street.signs.all(sign => rival.predicts(sign, answers[sign])) { continue }
+      expect examples.any(word => model.evolve(rival.changes, word) != answers[word])
+    }
+  }
+}
+
+test "villages are regular, fair and deducible, and get deeper" {
   set_time_limit(120s)
-  expect_good_puzzle(excavate(each(1..=sample_size)))
+  made = excavate(each(1..=sample_size))
+  expect_good_puzzle(made)
+  expect_deducible(made)
 }
 
 test "the largest number makes a village too" { expect_good_puzzle(excavate(Int.max_value())) }

@@ -1,0 +1,92 @@
+// The wrong theories that a careful player might hold. One example of a change is seldom enough to
+// work it out: kira → cira doesn't say what happens to kano. So a village gets examples that refute
+// these.
+import ./change { Change, Context, Shift, is_vowel }
+import ./history
+
+pub type Mistake = wrong_order | missed_change | wrong_setting
+
+// A history that differs from the true one in one way.
+pub data Rival { mistake: Mistake, changes: List<Change> }
+
+const alphabet = "abcdefghijklmnopqrstuvwxyz"
+
+pub fn Rival.predicts(self, word: [u8], modern: [u8]) -> Bool {
+  history.modern(@changes, word) == modern
+}
+
+// The rivals are in the order of Mistake's cases, and simpler ones come first within each.
+pub fn of(truth: [Change]) -> List<Rival> {
+  var found = List<Rival>()
+  for from in 0..truth.size {
+    for to in 0..truth.size {
+      if from != to {
+        found.push(Rival { mistake: :wrong_order, changes: history.moved(truth, from, to) })
+      }
+    }
+  }
+
+  for turn, each in truth {
+    found.push(Rival { mistake: :missed_change, changes: history.without(truth, turn) })
+    for other in with_a_letter_missed(each) {
+      found.push(replacing(truth, turn, other, :missed_change))
+    }
+  }
+
+  for turn, each in truth {
+    for other in in_other_settings(each) {
+      found.push(replacing(truth, turn, other, :wrong_setting))
+    }
+
+    if with_whole_class_lost(each) is some(other) {
+      found.push(replacing(truth, turn, other, :wrong_setting))
+    }
+  }
+
+  found
+}
+
+fn replacing(truth: [Change], turn: Size, other: Change, mistake: Mistake) -> Rival {
+  var changes = copy truth
+  changes[turn] = other
+  Rival { mistake, changes }
+}
+
+fn with_a_letter_missed(rule: Change) -> List<Change> {
+  rule.shifts.map(missed => Change { ..rule, shifts: rule.shifts.filter(shift => shift != missed) })
+}
+
+fn in_other_settings(rule: Change) -> List<Change> {
+  broad: List<Context> = [:anything, :edge, :vowel, :consonant]
+  var others = List<Change>()
+  for context in broad {
+    others.push(Change { ..rule, left: context })
+    others.push(Change { ..rule, right: context })
+    for right in broad { others.push(Change { ..rule, left: context, right }) }
+  }
+
+  // One letter may seem to be the cause, or a part of it.
+  for letter in alphabet.bytes {
+    single: Context = :one_of([letter])
+    others.push(Change { ..rule, left: single, right: :anything })
+    others.push(Change { ..rule, left: :anything, right: single })
+    others.push(Change { ..rule, left: single })
+    others.push(Change { ..rule, right: single })
+    if rule.left is :one_of(causes) {
+      others.push(Change { ..rule, left: :one_of(causes + [letter]) })
+    }
+
+    if rule.right is :one_of(causes) {
+      others.push(Change { ..rule, right: :one_of(causes + [letter]) })
+    }
+  }
+
+  others
+}
+
+// "e is lost at the end" is easily taken for "any vowel is lost at the end".
+fn with_whole_class_lost(rule: Change) -> Change? {
+  shift = try rule.shifts.first_where(each => each.to is none)
+  class = alphabet.bytes.filter(letter => is_vowel(letter) == is_vowel(shift.from))
+  Change { ..rule, shifts: class.map(letter => Shift { from: letter, to: none }) }
+}

@@ -1,0 +1,23 @@
+import ./change { becomes, lost, one_of }
+
+const truth: List<Change> = [
+  becomes("e", "i"),
+  becomes("kg", "cj", right: one_of("i")),
+  lost("o", right: :edge),
+]
+
+fn mistake_behind(word: Str, guess: Str) -> Mistake? {
+  of(truth).first_where(rival => rival.predicts(word, guess))?.mistake
+}
+
+test "the likely wrong readings each have a rival" {
+  expect mistake_behind("kema", "kima") == :wrong_order
+  expect mistake_behind("kimo", "cimo") == :missed_change
+  expect mistake_behind("kigi", "cigi") == :missed_change
+  expect mistake_behind("kika", "cica") == :wrong_setting
+  expect mistake_behind("kiki", "ciki") == :wrong_setting
+  expect mistake_behind("kikaku", "cicaku") == :wrong_setting
+  expect mistake_behind("kima", "cim") == :wrong_setting
+}
+
+test "a wild guess has none" { expect mistake_behind("kema", "zebra") is none }
