@@ -1,10 +1,7 @@
-import ./change { becomes, letters, lost, one_of, spell }
+import ./change { becomes, lost, one_of, spell }
+import ./fixtures { street_of }
 
 const two_changes: List<Change> = [becomes("e", "i"), becomes("k", "c", right: one_of("i"))]
-
-fn street_of(examples: [Str], signs: [Str]) -> Street {
-  Street { examples: examples.map(word => letters(word)), signs: signs.map(word => letters(word)) }
-}
 
 test "a sign may rely on the examples of its own street and of higher ones" {
   streets: List<Street> = [street_of(["kira"], ["maki"]), street_of(["mela"], ["kema"])]

@@ -1,0 +1,18 @@
+// A small village whose words the tests can spell out.
+import ./change { becomes, letters, one_of }
+import ./village { Street, Village }
+
+pub fn street_of(examples: [Str], signs: [Str]) -> Street {
+  Street { examples: examples.map(word => letters(word)), signs: signs.map(word => letters(word)) }
+}
+
+// First e became i, and then k became c before i.
+pub fn hamlet() -> Village {
+  Village.of(
+    [becomes("e", "i"), becomes("k", "c", right: one_of("i"))],
+    [
+      street_of(["kira", "kano", "soki"], ["maki", "kika", "kilu"]),
+      street_of(["mela", "kesu"], ["tepo", "kema"]),
+    ],
+  ) else panic("the hamlet is fair")
+}

@@ -1,0 +1,102 @@
+// A player's progress through one village. This module knows nothing about the screen.
+import ./change { Word }
+import ./history { descendant, is_needed, is_shown }
+import ./village { Street, Village }
+
+pub data House { is_claimed: Bool = false, misses: Size = 0 }
+
+// `houses` are those of the street at `depth`, and `house` is the one that the player stands at.
+// Every house on a higher street has been claimed.
+pub type Game {
+  pub readonly village: Village,
+  pub readonly depth: Size,
+  pub readonly houses: List<House>,
+  pub readonly house: Size = 0,
+}
+  claim @depth < @village.streets.size
+  claim @houses.size == @village.streets[@depth].signs.size and @house < @houses.size
+
+pub fn Game.new(take village: Village) -> Game {
+  claim result.depth == 0 and every each in result.houses { not each.is_claimed }
+
+  Game { houses: empty_houses(village.streets[0]), village, depth: 0 }
+}
+
+fn empty_houses(street: Street) -> List<House> { List.filled(street.signs.size, House {}) }
+
+// The streets whose examples the player can see.
+pub fn Game.uncovered(self) -> [Street] { @village.streets[..@depth + 1] }
+
+// The old name that the player is being asked about.
+pub fn Game.sign(self) -> Word {
+  // Each change that it needs shows in an example that the player can see.
+  claim every turn in 0..@village.history.size {
+    if is_needed(@village.history, result, turn) {
+      any street in @uncovered() {
+        any example in street.examples { is_shown(@village.history, example, turn) }
+      }
+    }
+  }
+
+  @village.streets[@depth].signs[@house]
+}
+
+pub fn Game.here(self) -> House { @houses[@house] }
+
+pub fn Game.is_street_home(self) -> Bool {
+  claim result == every each in @houses { each.is_claimed }
+
+  @houses.all(each => each.is_claimed)
+}
+
+pub fn Game.is_finished(self) -> Bool { @is_street_home() and @depth == @village.streets.size - 1 }
+
+// Walks so many houses to the right, and round to the other end of the street.
+pub fn Game.walk(edit self, steps: i8) {
+  claim identical(self, Game { ..old self, house: @house })
+
+  @house = (@house + steps).floor_mod(@houses.size)
+}
+
+// Walks to the next house that's still empty, if there is one.
+pub fn Game.walk_to_empty_house(edit self) {
+  claim identical(self, Game { ..old self, house: @house })
+
+  for _ in 0..@houses.size {
+    @walk(1)
+    if not @here().is_claimed { return }
+  }
+}
+
+// Calls out a name at this house, and returns whether it's the right one.
+pub fn Game.call(edit self, name: [u8]) -> Bool {
+  claim result == (name == descendant(@village.history, @village.streets[@depth].signs[@house]))
+  claim identical(self, Game { ..old self, houses: @houses })
+
+  // The right name claims this house and no other, and a wrong one takes nothing away.
+  claim every at in 0..@houses.size {
+    @houses[at].is_claimed == ((old @houses)[at].is_claimed or (result and at == @house))
+  }
+
+  is_right = name == @village.modern(@sign())
+  if @here().is_claimed { return is_right }
+  if is_right { @houses[@house].is_claimed = true } else { @houses[@house].misses += 1 }
+  is_right
+}
+
+// Lets the water fall to the next street, and returns whether it did.
+pub fn Game.descend(edit self) -> Bool {
+  claim result == ((old self).is_street_home() and old @depth + 1 < @village.streets.size)
+  claim identical(@village, old @village)
+  claim if result {
+    @depth == old @depth + 1 and every each in @houses { not each.is_claimed }
+  } else {
+    identical(self, old self)
+  }
+
+  if not @is_street_home() or @is_finished() { return false }
+  @depth += 1
+  @houses = empty_houses(@village.streets[@depth])
+  @house = 0
+  true
+}
