@@ -6,6 +6,8 @@ import io
 import screen_io { ScreenIo }
 import terminal
 import extra/term_ui as ui
+import ./app { App }
+import ./excavate { excavate }
 import ./view
 
 // Names From the Drowned Village, a puzzle about how words change.
@@ -15,10 +17,10 @@ data Options is cli.Cli {}
 const time_to_stop = 5s
 
 // Takes over the terminal, runs the view until it ends, and then puts the terminal back.
-fn run_on_screen(edit words: List<Text>) -> ui.Ending {
+fn run_on_screen(edit state: App) -> ui.Ending {
   (ending, received) = terminal.full_screen(time_to_stop, screen => with ScreenIo = screen.io() {
-    ui.run(edit words, (edit draft, edit provider) => with ui.View = edit provider {
-      view.show(draft)
+    ui.run(edit state, (edit draft, edit provider) => with ui.View = edit provider {
+      view.show(edit draft)
     })
   })
 
@@ -29,8 +31,8 @@ fn run_on_screen(edit words: List<Text>) -> ui.Ending {
 
 fn main() -> u8 {
   _ = cli.read<Options>("drowned-village") catch e { return cli.report(e) }
-  var words: List<Text> = ["kira", "kano", "maki"]
-  ending = run_on_screen(edit words) catch e {
+  var state = App.new(excavate(1))
+  ending = run_on_screen(edit state) catch e {
     return io.report(1, "drowned-village: can't use the terminal: {e}")
   }
 

@@ -15,7 +15,7 @@ test "Esc leaves, and the terminal is put back" {
   run_as_written()
   Stdin.after(2s, "\x1b")
   expect main() == 0 and Terminal.mode is :normal
-  expect Stdout.out.contains("cira")
+  expect Stdout.out.contains("kiska")
 }
 
 test "Ctrl-C isn't a success" {

@@ -1,7 +1,54 @@
 // A Session runs the view with no terminal.
+import ./fixtures { hamlet }
 
-test "old words are shown beside their modern forms" {
-  var session = ui.Session.new((40, 10))
-  frame = session.render((edit provider) => with ui.View = edit provider { show(["kira"]) })
-  expect frame.text().contains("kira → cira")
+const left = "\x1b[D"
+const right = "\x1b[C"
+const backspace = "\x7f"
+const first_street = "maci\r\rcika\r\rcilu\r"
+
+type Player { state: App, session: ui.Session }
+
+fn Player.new(take state: App, size: (Int, Int) = (80, 24)) -> Player {
+  Player { state, session: ui.Session.new(size) }
+}
+
+// Types the keys, and returns what's then on the screen.
+fn Player.press(edit self, keys: Str) -> Text {
+  @session.send_keys(keys)
+  @session.render((edit provider) => with ui.View = edit provider { show(edit @state) }).text()
+}
+
+fn screen_after(keys: Str) -> Text {
+  var player = Player(App.new(hamlet()))
+  player.press(keys)
+}
+
+test "the first street shows its examples and a sign, and nothing from deeper down" {
+  screen = screen_after("")
+  expect screen.contains(each("kira   → cira", "kano   → kano", "soki   → soci", "║  maki  ║"))
+  expect not screen.contains(each("maci", "mela", "tepo"))
+}
+
+test "letters are typed in either case, Backspace takes one off, and other keys do nothing" {
+  expect screen_after("M a-1éCx{backspace}i\r").contains("maci ✓")
+  expect screen_after("{backspace}\r") == screen_after("")
+}
+
+test "a wrong name is refused, and stays to be corrected" {
+  expect screen_after("maki\r").contains("Nobody answers to maki.")
+  expect screen_after("maki\r{backspace}{backspace}ci\r").contains("maci ✓")
+}
+
+test "houses can be tried in any order, and each starts with nothing typed" {
+  expect screen_after("ma{left}cilu\r").contains("cilu ✓")
+  expect screen_after("ma{right}cika\r").contains("cika ✓")
+}
+
+test "a deeper street adds its examples to the earlier ones" {
+  screen = screen_after("{first_street}\r")
+  expect screen.contains(each("mela   → mila", "kira   → cira", "║  tepo  ║"))
+}
+
+test "a claimed house shows each step of its name" {
+  expect screen_after("{first_street}\r{right}cima\r").contains("kema → kima → cima")
 }

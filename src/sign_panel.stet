@@ -1,0 +1,54 @@
+// The house that the player stands at: its sign, the name being typed, and what came of it.
+import extra/term_ui as ui
+import extra/tui { Frame, Run }
+import ./app { App }
+import ./change { spell }
+import ./history
+import ./styles
+
+pub const height = 11
+
+pub fn show(state: App) {
+  title = "House {state.game.house + 1} of {state.game.houses.size}"
+  ui.panel(title, height: :fixed(height), padding: (1, 0), () => {
+    ui.canvas(height: :fixed(3), (edit frame) => draw_sign(edit frame, state))
+    if not state.is_asking() {
+      ui.styled_text(derivation(state))
+    } else if state.miss is some(name) {
+      ui.text("Nobody answers to {spell(name)}.", style: styles.warning)
+    }
+  })
+}
+
+fn draw_sign(edit frame: Frame, state: App) {
+  sign = state.game.sign()
+  rule = "═".repeat(sign.size + 4)
+  for row, line in ["╔{rule}╗", "║{" ".repeat(sign.size + 4)}║", "╚{rule}╝"] {
+    frame.put(0, row, line, styles.old_word)
+  }
+
+  frame.put(3, 1, spell(sign), styles.old_word)
+  frame.put(sign.size + 8, 1, "→", styles.muted)
+
+  name_column = sign.size + 11
+  if state.is_asking() {
+    frame.put(name_column, 1, spell(state.typed), styles.modern_word)
+    frame.cursor = (name_column + state.typed.size, 1)
+  } else {
+    frame.put(name_column, 1, "{spell(state.game.village.modern(sign))} ✓", styles.modern_word)
+  }
+}
+
+// The sign's name at each stage of its history.
+fn derivation(state: App) -> List<Run> {
+  sign = state.game.sign()
+  steps = history.steps(state.game.village.history, sign)
+  var runs: List<Run> = [Run { text: spell(sign), style: styles.old_word }]
+  for at, step in steps {
+    style = if at == steps.size - 1 { styles.modern_word } else { styles.plain }
+    runs.push(Run { text: " → ", style: styles.muted })
+    runs.push(Run { text: spell(step.form), style })
+  }
+
+  runs
+}
