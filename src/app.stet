@@ -1,19 +1,26 @@
 // The state of the interface, and what the player can do to it.
 import ./change { Word }
+import ./excavate { Number, excavate }
 import ./game { Game }
 import ./lexicon
 import ./village { Village }
 
+pub type Scene = opening | arrival | house | closing
+
 pub data App {
+  number: Number,
+  scene: Scene = :opening,
   game: Game,
   typed: Word = [],
   // The wrong name that was just called out at this house.
   miss: Word? = none,
 }
 
-pub fn App.new(take village: Village) -> App { App { game: Game.new(village) } }
+pub fn App.new(number: Number, take village: Village) -> App {
+  App { number, game: Game.new(village) }
+}
 
-pub fn App.is_asking(self) -> Bool { not @game.here().is_claimed }
+pub fn App.is_asking(self) -> Bool { @scene is :house and not @game.here().is_claimed }
 
 // Capitals count as small letters, and other keys do nothing. No modern form is longer than its
 // old one, so the limit never cuts an answer off.
@@ -27,14 +34,32 @@ pub fn App.type_key(edit self, key: Char) {
 pub fn App.erase(edit self) { _ = @typed.pop() }
 
 pub fn App.walk(edit self, steps: i8) {
+  if @scene is not :house { return }
   @game.walk(steps)
   @start_afresh()
 }
 
-// What Enter does: it calls out the name, or moves on from a house that's claimed.
+// What Enter does.
 pub fn App.proceed(edit self) {
-  if @is_asking() { return @call_out() }
-  if not @game.descend() { @game.walk_to_empty_house() }
+  match @scene {
+    :opening => @scene = :arrival
+    :arrival => @scene = :house
+    :house => if @is_asking() { @call_out() } else { @leave_house() }
+    :closing => if @number.checked_add(1) is some(next) {
+      self = App { ..App.new(next, excavate(next)), scene: :arrival }
+    }
+  }
+}
+
+fn App.leave_house(edit self) {
+  if @game.is_finished() {
+    @scene = :closing
+  } else if @game.descend() {
+    @scene = :arrival
+  } else {
+    @game.walk_to_empty_house()
+  }
+
   @start_afresh()
 }
 

@@ -31,7 +31,7 @@ fn run_on_screen(edit state: App) -> ui.Ending {
 
 fn main() -> u8 {
   _ = cli.read<Options>("drowned-village") catch e { return cli.report(e) }
-  var state = App.new(excavate(1))
+  var state = App.new(1, excavate(1))
   ending = run_on_screen(edit state) catch e {
     return io.report(1, "drowned-village: can't use the terminal: {e}")
   }

@@ -13,6 +13,7 @@ with Env = FakeEnv.new(),
 test "Esc leaves, and the terminal is put back" {
   // If the key were lost, the program would rightly keep running.
   run_as_written()
+  Stdin.after(1s, "\r\r")
   Stdin.after(2s, "\x1b")
   expect main() == 0 and Terminal.mode is :normal
   expect Stdout.out.contains("kiska")

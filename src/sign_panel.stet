@@ -4,18 +4,27 @@ import extra/tui { Frame, Run }
 import ./app { App }
 import ./change { spell }
 import ./history
+import ./story
 import ./styles
 
 pub const height = 11
 
 pub fn show(state: App) {
-  title = "House {state.game.house + 1} of {state.game.houses.size}"
+  game = state.game
+  home = story.places[game.depth].homes[game.house]
+  title = "{home.title} · {game.house + 1} of {game.houses.size}"
   ui.panel(title, height: :fixed(height), padding: (1, 0), () => {
     ui.canvas(height: :fixed(3), (edit frame) => draw_sign(edit frame, state))
     if not state.is_asking() {
       ui.styled_text(derivation(state))
+      ui.label("")
+      ui.text(home.welcome)
     } else if state.miss is some(name) {
       ui.text("Nobody answers to {spell(name)}.", style: styles.warning)
+    } else {
+      ui.text(home.waiting)
+      ui.label("")
+      ui.text("Type the name as it's said today.", style: styles.muted)
     }
   })
 }

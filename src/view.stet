@@ -3,18 +3,48 @@ import extra/term_ui as ui
 import extra/tui { Event }
 import ./app { App }
 import ./sign_panel
+import ./story
 import ./styles
 import ./word_list
 
 // This runs again after every key or timer, so change the state only inside a handler.
 pub fn show(edit state: App) {
-  ui.label(" Names From the Drowned Village", style: styles.strong)
-  sign_panel.show(state)
-  word_list.show(state)
+  header(state)
+  scene(state)
   ui.label(key_help(state), style: styles.muted)
 
   ui.intercept_keys(event => handle(edit state, event))
   if ui.is_pressed(:escape) { ui.quit() }
+}
+
+fn header(state: App) {
+  game = state.game
+  ui.row(padding: (1, 0), () => {
+    ui.label("Names From the Drowned Village", style: styles.strong)
+    ui.spacer()
+    ui.label(
+      "Village {state.number} · street {game.depth + 1} of {game.village.streets.size}",
+      style: styles.muted,
+    )
+  })
+}
+
+fn scene(state: App) {
+  place = story.places[state.game.depth]
+  match state.scene {
+    :opening => return passage("The drought", story.opening, :fill)
+    :arrival => passage(place.name, [place.arrival], :fixed(sign_panel.height))
+    :house => sign_panel.show(state)
+    :closing => passage("Everyone is home", [story.closing], :fixed(sign_panel.height))
+  }
+
+  word_list.show(state)
+}
+
+fn passage(title: Str, paragraphs: [Str], height: ui.Length) {
+  ui.panel(title, height: height, gap: 1, padding: (1, 1), () => {
+    for paragraph in paragraphs { ui.text(paragraph) }
+  })
 }
 
 // Returns false for a key that's left to the widgets, such as Up and Down.
@@ -32,6 +62,13 @@ fn handle(edit state: App, event: Event) -> Bool {
 }
 
 fn key_help(state: App) -> Text {
-  enter = if state.is_asking() { "call the name" } else { "go on" }
-  " Enter {enter}  ←→ houses  ↑↓ scroll  Esc leave"
+  keys = match state.scene {
+    :opening => "Enter begin"
+    :arrival => "Enter go to the houses  ↑↓ scroll"
+    :house if state.is_asking() => "Enter call the name  ←→ houses  ↑↓ scroll"
+    :house => "Enter go on  ←→ houses  ↑↓ scroll"
+    :closing => "Enter next village  ↑↓ scroll"
+  }
+
+  " {keys}  Esc leave"
 }

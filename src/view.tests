@@ -18,9 +18,10 @@ fn Player.press(edit self, keys: Str) -> Text {
   @session.render((edit provider) => with ui.View = edit provider { show(edit @state) }).text()
 }
 
+// Starts at the hamlet's first house.
 fn screen_after(keys: Str) -> Text {
-  var player = Player(App.new(hamlet()))
-  player.press(keys)
+  var player = Player(App.new(1, hamlet()))
+  player.press("\r\r{keys}")
 }
 
 test "the first street shows its examples and a sign, and nothing from deeper down" {
@@ -45,10 +46,24 @@ test "houses can be tried in any order, and each starts with nothing typed" {
 }
 
 test "a deeper street adds its examples to the earlier ones" {
-  screen = screen_after("{first_street}\r")
+  screen = screen_after("{first_street}\r\r")
   expect screen.contains(each("mela   → mila", "kira   → cira", "║  tepo  ║"))
 }
 
 test "a claimed house shows each step of its name" {
-  expect screen_after("{first_street}\r{right}cima\r").contains("kema → kima → cima")
+  expect screen_after("{first_street}\r\r{right}cima\r").contains("kema → kima → cima")
+}
+
+test "the story leads in, and keys typed during it go nowhere" {
+  var player = Player(App.new(1, hamlet()))
+  expect player.press("abc{right}").contains("The drought")
+  expect player.press("\rabc{right}").contains("Three roofs")
+  expect player.press("\r").contains("The shepherd's hut · 1 of 3")
+  expect player.press("maci\r").contains("He lifts his head.")
+}
+
+test "the last house leads to the ending, and that to the next village" {
+  to_the_end = "{first_street}\r\rtipo\r\rcima\r\r"
+  expect screen_after(to_the_end).contains("Everyone is home")
+  expect screen_after("{to_the_end}\r").contains("Village 2 · street 1 of 6")
 }

@@ -5,6 +5,7 @@ import ./app { App }
 import ./change { spell }
 import ./excavate { max_example_size }
 import ./game { Game }
+import ./story
 import ./styles
 
 pub fn show(state: App) {
@@ -19,13 +20,15 @@ pub fn show(state: App) {
 
 fn street_words(game: Game, depth: Size) {
   if depth < game.depth { ui.label("") }
-  ui.label("Street {depth + 1}", style: styles.strong)
+  place = story.places[depth]
+  ui.label(place.name, style: styles.strong)
 
   examples = game.uncovered()[depth].examples
   for first in 0..examples.size by 2 {
     ui.row(() => {
       for at in first..min(first + 2, examples.size) {
-        ui.styled_text(pair(game, examples[at]), wraps: false, width: :percent(50))
+        meaning = Run { text: " {place.meanings[at]}", style: styles.muted }
+        ui.styled_text(pair(game, examples[at]) + [meaning], wraps: false, width: :percent(50))
       }
     })
   }
