@@ -1,4 +1,5 @@
 // The state of the interface, and what the player can do to it.
+import ./advice { Review }
 import ./change { Word }
 import ./excavate { Number, excavate }
 import ./game { Game }
@@ -7,13 +8,15 @@ import ./village { Village }
 
 pub type Scene = opening | arrival | house | closing
 
+// A wrong name that was just called out at this house.
+pub data Miss { name: Word, review: Review }
+
 pub data App {
   number: Number,
   scene: Scene = :opening,
   game: Game,
   typed: Word = [],
-  // The wrong name that was just called out at this house.
-  miss: Word? = none,
+  miss: Miss? = none,
 }
 
 pub fn App.new(number: Number, take village: Village) -> App {
@@ -65,8 +68,9 @@ fn App.leave_house(edit self) {
 
 // A wrong name stays where it is, to be corrected.
 fn App.call_out(edit self) {
-  if @typed.is_empty() or @miss == @typed { return }
-  if @game.call(@typed) { @start_afresh() } else { @miss = @typed }
+  if @typed.is_empty() or @miss?.name == @typed { return }
+  if @game.call(@typed) { return @start_afresh() }
+  @miss = Miss { name: @typed, review: advice.review(@game, @typed) }
 }
 
 fn App.start_afresh(edit self) {

@@ -1,5 +1,6 @@
 // A small village whose words the tests can spell out.
 import ./change { becomes, letters, one_of }
+import ./game { Game }
 import ./village { Street, Village }
 
 pub fn street_of(examples: [Str], signs: [Str]) -> Street {
@@ -15,4 +16,15 @@ pub fn hamlet() -> Village {
       street_of(["mela", "kesu"], ["tepo", "kema"]),
     ],
   ) else panic("the hamlet is fair")
+}
+
+// Plays the hamlet as far as this sign.
+pub fn game_at(sign: Str) -> Game {
+  var game = Game.new(hamlet())
+  while game.sign() != letters(sign) {
+    _ = game.call(game.village.modern(game.sign()))
+    if not game.descend() { game.walk_to_empty_house() }
+  }
+
+  game
 }

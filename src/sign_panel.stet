@@ -1,9 +1,11 @@
 // The house that the player stands at: its sign, the name being typed, and what came of it.
 import extra/term_ui as ui
 import extra/tui { Frame, Run }
-import ./app { App }
+import ./app { App, Miss }
 import ./change { spell }
+import ./game { Game }
 import ./history
+import ./rivals { Mistake }
 import ./story
 import ./styles
 
@@ -19,8 +21,8 @@ pub fn show(state: App) {
       ui.styled_text(derivation(state))
       ui.label("")
       ui.text(home.welcome)
-    } else if state.miss is some(name) {
-      ui.text("Nobody answers to {spell(name)}.", style: styles.warning)
+    } else if state.miss is some(miss) {
+      explain(game, miss)
     } else {
       ui.text(home.waiting)
       ui.label("")
@@ -46,6 +48,35 @@ fn draw_sign(edit frame: Frame, state: App) {
   } else {
     frame.put(name_column, 1, "{spell(state.game.village.modern(sign))} ✓", styles.modern_word)
   }
+}
+
+table nudge(mistake: Mistake) -> Str {
+  :wrong_order   => "The order of the changes matters."
+  :missed_change => "Something that changed is still as it was."
+  :wrong_setting => "A change depends on where its letter stands."
+}
+
+fn explain(game: Game, miss: Miss) {
+  ui.text("Nobody answers to {spell(miss.name)}.", style: styles.warning)
+  ui.label("")
+  match miss.review {
+    :old_name => ui.text("That's the old name. Nobody has said it that way for centuries.")
+    :refuted(mistake, example) => {
+      ui.text(nudge(mistake))
+      ui.styled_text([Run { text: "Look again at " }] + pair(game, example))
+    }
+    :right_start(0) => ui.text("Even the first letter is different.")
+    :right_start(size) =>
+      ui.text("Someone looks up, and then away. It does begin with {spell(miss.name[..size])}.")
+  }
+}
+
+fn pair(game: Game, word: [u8]) -> List<Run> {
+  [
+    Run { text: spell(word), style: styles.old_word },
+    Run { text: " → ", style: styles.muted },
+    Run { text: spell(game.village.modern(word)), style: styles.modern_word },
+  ]
 }
 
 // The sign's name at each stage of its history.

@@ -67,3 +67,9 @@ test "the last house leads to the ending, and that to the next village" {
   expect screen_after(to_the_end).contains("Everyone is home")
   expect screen_after("{to_the_end}\r").contains("Village 2 · street 1 of 6")
 }
+
+test "a wrong name is answered with a reason, which goes when the player walks on" {
+  expect screen_after("{right}cica\r").contains("Look again at kano → kano")
+  expect screen_after("masi\r").contains("with ma.")
+  expect not screen_after("{right}cica\r{right}").contains("Nobody answers")
+}

@@ -1,0 +1,21 @@
+import ./change { letters }
+import ./fixtures { game_at }
+
+test "a name that follows from a wrong theory gets the example that refutes it" {
+  expect review(game_at("kika"), "cica") == :refuted(:wrong_setting, letters("kano"))
+  expect review(game_at("kema"), "kima") == :refuted(:wrong_order, letters("kesu"))
+}
+
+test "the sign's own spelling is recognized" { expect review(game_at("maki"), "maki") == :old_name }
+
+test "any other name is told how far it was right" {
+  expect review(game_at("maki"), "masi") == :right_start(2)
+  expect review(game_at("maki"), "macia") == :right_start(4)
+  expect review(game_at("maki"), "m") == :right_start(1)
+  expect review(game_at("maki"), "zebra") == :right_start(0)
+}
+
+test "a change that's still under water plays no part" {
+  game = game_at("maki")
+  expect shown_turns(game, game.uncovered()) == [1]
+}
