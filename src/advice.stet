@@ -36,6 +36,13 @@ pub fn review(game: Game, name: [u8]) -> Review {
   :right_start(shared_start(name, village.modern(sign)))
 }
 
+// The turns of the changes that the finished streets have shown. The present street's are still for
+// the player to find.
+pub fn settled_turns(game: Game) -> List<Size> {
+  finished = if game.is_street_home() { game.depth + 1 } else { game.depth }
+  shown_turns(game, game.uncovered()[..finished])
+}
+
 // The turns of the changes that these streets' examples show, in order.
 fn shown_turns(game: Game, streets: [Street]) -> List<Size> {
   examples = examples_of(streets)

@@ -17,6 +17,8 @@ pub data App {
   game: Game,
   typed: Word = [],
   miss: Miss? = none,
+  // Which is in front, on a screen that has no room for both the notebook and the words.
+  shows_notebook: Bool = false,
 }
 
 pub fn App.new(number: Number, take village: Village) -> App {
@@ -58,7 +60,7 @@ fn App.leave_house(edit self) {
   if @game.is_finished() {
     @scene = :closing
   } else if @game.descend() {
-    @scene = :arrival
+    (@scene, @shows_notebook) = (:arrival, false)
   } else {
     @game.walk_to_empty_house()
   }
@@ -69,8 +71,12 @@ fn App.leave_house(edit self) {
 // A wrong name stays where it is, to be corrected.
 fn App.call_out(edit self) {
   if @typed.is_empty() or @miss?.name == @typed { return }
-  if @game.call(@typed) { return @start_afresh() }
-  @miss = Miss { name: @typed, review: advice.review(@game, @typed) }
+  if @game.call(@typed) {
+    @start_afresh()
+    if @game.is_street_home() { @shows_notebook = true }
+  } else {
+    @miss = Miss { name: @typed, review: advice.review(@game, @typed) }
+  }
 }
 
 fn App.start_afresh(edit self) {

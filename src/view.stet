@@ -2,16 +2,26 @@
 import extra/term_ui as ui
 import extra/tui { Event }
 import ./app { App }
+import ./notebook
 import ./sign_panel
 import ./story
 import ./styles
 import ./word_list
 
+// The notebook's border and all of a village's changes.
+const notebook_height = 10
+
+// With this many rows, the notebook and the words are shown together.
+const tall_screen = 32
+
 // This runs again after every key or timer, so change the state only inside a handler.
 pub fn show(edit state: App) {
-  header(state)
-  scene(state)
-  ui.label(key_help(state), style: styles.muted)
+  ui.with_size((_columns, rows) => {
+    is_tall = rows >= tall_screen
+    header(state)
+    scene(state, is_tall)
+    ui.label(key_help(state, is_tall), style: styles.muted)
+  })
 
   ui.intercept_keys(event => handle(edit state, event))
   if ui.is_pressed(:escape) { ui.quit() }
@@ -29,7 +39,7 @@ fn header(state: App) {
   })
 }
 
-fn scene(state: App) {
+fn scene(state: App, is_tall: Bool) {
   place = story.places[state.game.depth]
   match state.scene {
     :opening => return passage("The drought", story.opening, :fill)
@@ -38,7 +48,14 @@ fn scene(state: App) {
     :closing => passage("Everyone is home", [story.closing], :fixed(sign_panel.height))
   }
 
-  word_list.show(state)
+  if is_tall {
+    word_list.show(state)
+    notebook.show(state.game, :fixed(notebook_height))
+  } else if state.shows_notebook {
+    notebook.show(state.game, :fill)
+  } else {
+    word_list.show(state)
+  }
 }
 
 fn passage(title: Str, paragraphs: [Str], height: ui.Length) {
@@ -55,20 +72,29 @@ fn handle(edit state: App, event: Event) -> Bool {
     :key(:enter, _) => state.proceed()
     :key(:left, _) => state.walk(-1)
     :key(:right, _) => state.walk(1)
+    :key(:tab, _) if state.scene is not :opening => state.shows_notebook = not state.shows_notebook
     else => return false
   }
 
   true
 }
 
-fn key_help(state: App) -> Text {
+fn key_help(state: App, is_tall: Bool) -> Text {
   keys = match state.scene {
-    :opening => "Enter begin"
-    :arrival => "Enter go to the houses  ↑↓ scroll"
-    :house if state.is_asking() => "Enter call the name  ←→ houses  ↑↓ scroll"
-    :house => "Enter go on  ←→ houses  ↑↓ scroll"
-    :closing => "Enter next village  ↑↓ scroll"
+    :opening => return " Enter begin  Esc leave"
+    :arrival => "Enter go to the houses"
+    :house if state.is_asking() => "Enter call  ←→ houses"
+    :house => "Enter go on  ←→ houses"
+    :closing => "Enter next village"
   }
 
-  " {keys}  Esc leave"
+  pages = if is_tall {
+    "↑↓ scroll"
+  } else if state.shows_notebook {
+    "Tab words"
+  } else {
+    "↑↓ scroll  Tab notebook"
+  }
+
+  " {keys}  {pages}  Esc leave"
 }

@@ -73,3 +73,17 @@ test "a wrong name is answered with a reason, which goes when the player walks o
   expect screen_after("masi\r").contains("with ma.")
   expect not screen_after("{right}cica\r{right}").contains("Nobody answers")
 }
+
+test "the notebook has a street's changes only once it's finished, and in their true order" {
+  expect screen_after("maci\r\t").contains("changes are written here")
+  expect screen_after("\t\t").contains("kira   → cira")
+  expect screen_after(first_street).contains("1. k becomes c before i")
+  expect not screen_after("{first_street}\r\r\t").contains("e becomes")
+  finished = screen_after("{first_street}\r\rtipo\r\rcima\r")
+  expect finished.contains(each("1. e becomes i everywhere", "2. k becomes c before i"))
+}
+
+test "a tall screen shows the words and the notebook together" {
+  var player = Player(App.new(1, hamlet()), (80, tall_screen))
+  expect player.press("\r\r{first_street}").contains(each("kira   → cira", "1. k becomes c"))
+}
