@@ -36,6 +36,21 @@ pub fn review(game: Game, name: [u8]) -> Review {
   :right_start(shared_start(name, village.modern(sign)))
 }
 
+// For each change that the sign needs, the simplest example that shows it.
+pub fn clues(game: Game) -> List<Word> {
+  changes = game.village.history
+  examples = examples_of(game.uncovered())
+  var found = List<Word>()
+  for step in history.steps(changes, game.sign()) {
+    showing = examples.filter(word => history.shows(changes, word, step.turn))
+    simplest =
+      showing.min_by(word => history.steps(changes, word).size) else panic("a village is fair")
+    found.push_unique(simplest)
+  }
+
+  found
+}
+
 // The turns of the changes that the finished streets have shown. The present street's are still for
 // the player to find.
 pub fn settled_turns(game: Game) -> List<Size> {

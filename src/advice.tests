@@ -19,3 +19,8 @@ test "a change that's still under water plays no part" {
   game = game_at("maki")
   expect shown_turns(game, game.uncovered()) == [1]
 }
+
+test "the clues show each change that the sign needs, in order, from any street above water" {
+  expect clues(game_at("tepo")) == [letters("mela")]
+  expect clues(game_at("kema")) == [letters("mela"), letters("kira")]
+}

@@ -38,6 +38,13 @@ pub fn App.type_key(edit self, key: Char) {
 
 pub fn App.erase(edit self) { _ = @typed.pop() }
 
+// If a miss is covering the last hint, this brings that back and doesn't give away more.
+pub fn App.ask_for_hint(edit self) {
+  if not @is_asking() { return }
+  if @miss is none or @game.here().hint is :unasked { @game.ask_for_hint() }
+  @miss = none
+}
+
 pub fn App.walk(edit self, steps: i8) {
   if @scene is not :house { return }
   @game.walk(steps)

@@ -3,15 +3,19 @@ import ./change { Word }
 import ./history { descendant, is_needed, is_shown }
 import ./village { Street, Village }
 
-pub data House { is_claimed: Bool = false, misses: Size = 0 }
+// How much help the player has asked for at a house.
+pub type Hint = unasked | examples | changes | answer
+
+pub data House { is_claimed: Bool = false, misses: Size = 0, hint: Hint = :unasked }
 
 // `houses` are those of the street at `depth`, and `house` is the one that the player stands at.
-// Every house on a higher street has been claimed.
+// `passed` has the houses that the player claimed on higher streets.
 pub type Game {
   pub readonly village: Village,
   pub readonly depth: Size,
   pub readonly houses: List<House>,
   pub readonly house: Size = 0,
+  passed: List<House> = [],
 }
   claim @depth < @village.streets.size
   claim @houses.size == @village.streets[@depth].signs.size and @house < @houses.size
@@ -84,6 +88,30 @@ pub fn Game.call(edit self, name: [u8]) -> Bool {
   is_right
 }
 
+// Moves this house on to its next hint.
+pub fn Game.ask_for_hint(edit self) {
+  claim identical(self, Game { ..old self, houses: @houses })
+  claim every at in 0..@houses.size { @houses[at].is_claimed == (old @houses)[at].is_claimed }
+
+  if @here().is_claimed { return }
+  @houses[@house].hint = match @here().hint {
+    :unasked => :examples
+    :examples => :changes
+    :changes | :answer => :answer
+  }
+}
+
+// How many houses the player has claimed, and how many of those at the first call with no hint.
+pub data Tally { claimed: Size, unaided: Size }
+
+pub fn Game.tally(self) -> Tally {
+  claimed = (@passed + @houses).filter(each => each.is_claimed)
+  Tally {
+    claimed: claimed.size,
+    unaided: claimed.count(each => each.misses == 0 and each.hint is :unasked),
+  }
+}
+
 // Lets the water fall to the next street, and returns whether it did.
 pub fn Game.descend(edit self) -> Bool {
   claim result == ((old self).is_street_home() and old @depth + 1 < @village.streets.size)
@@ -95,6 +123,7 @@ pub fn Game.descend(edit self) -> Bool {
   }
 
   if not @is_street_home() or @is_finished() { return false }
+  @passed.extend(@houses)
   @depth += 1
   @houses = empty_houses(@village.streets[@depth])
   @house = 0

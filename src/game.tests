@@ -34,3 +34,14 @@ test "the water falls only when the whole street is home, and stops at the botto
   game.call_all(["tipo", "cima"])
   expect game.is_finished() and not game.descend()
 }
+
+test "a miss or a hint keeps a house out of the unaided count, but only before it's claimed" {
+  var game = Game.new(hamlet())
+  expect not game.call("maki")
+  game.call_all(["maci"])
+  game.ask_for_hint()
+  game.call_all(["cika", "cilu"])
+  game.ask_for_hint()
+  expect game.descend() and game.call("tipo")
+  expect game.tally() == Tally { claimed: 4, unaided: 2 }
+}

@@ -1,6 +1,7 @@
 // The house that the player stands at: its sign, the name being typed, and what came of it.
 import extra/term_ui as ui
 import extra/tui { Frame, Run }
+import ./advice
 import ./app { App, Miss }
 import ./change { spell }
 import ./game { Game }
@@ -8,6 +9,7 @@ import ./history
 import ./rivals { Mistake }
 import ./story
 import ./styles
+import ./wording
 
 pub const height = 11
 
@@ -18,15 +20,13 @@ pub fn show(state: App) {
   ui.panel(title, height: :fixed(height), padding: (1, 0), () => {
     ui.canvas(height: :fixed(3), (edit frame) => draw_sign(edit frame, state))
     if not state.is_asking() {
-      ui.styled_text(derivation(state))
+      ui.styled_text(derivation(game))
       ui.label("")
       ui.text(home.welcome)
     } else if state.miss is some(miss) {
       explain(game, miss)
     } else {
-      ui.text(home.waiting)
-      ui.label("")
-      ui.text("Type the name as it's said today.", style: styles.muted)
+      prompt(game, home)
     }
   })
 }
@@ -47,6 +47,32 @@ fn draw_sign(edit frame: Frame, state: App) {
     frame.cursor = (name_column + state.typed.size, 1)
   } else {
     frame.put(name_column, 1, "{spell(state.game.village.modern(sign))} ✓", styles.modern_word)
+  }
+}
+
+fn prompt(game: Game, home: story.Home) {
+  steps = history.steps(game.village.history, game.sign())
+  match game.here().hint {
+    :unasked => {
+      ui.text(home.waiting)
+      ui.label("")
+      ui.text("Type the name as it's said today.", style: styles.muted)
+    }
+    :examples => {
+      ui.text("This name went through {steps.size.with_noun("change", "changes")}. Compare:")
+      for clue in advice.clues(game) { ui.styled_text(pair(game, clue)) }
+    }
+    :changes => {
+      for at, step in steps {
+        rule = wording.describe(game.village.history[step.turn])
+        ui.text(if at == 0 { "Here {rule}." } else { "Then {rule}." })
+      }
+    }
+    :answer => {
+      ui.styled_text(derivation(game))
+      ui.label("")
+      ui.text("Type the last of these.", style: styles.muted)
+    }
   }
 }
 
@@ -80,9 +106,9 @@ fn pair(game: Game, word: [u8]) -> List<Run> {
 }
 
 // The sign's name at each stage of its history.
-fn derivation(state: App) -> List<Run> {
-  sign = state.game.sign()
-  steps = history.steps(state.game.village.history, sign)
+fn derivation(game: Game) -> List<Run> {
+  sign = game.sign()
+  steps = history.steps(game.village.history, sign)
   var runs: List<Run> = [Run { text: spell(sign), style: styles.old_word }]
   for at, step in steps {
     style = if at == steps.size - 1 { styles.modern_word } else { styles.plain }

@@ -45,7 +45,8 @@ fn scene(state: App, is_tall: Bool) {
     :opening => return passage("The drought", story.opening, :fill)
     :arrival => passage(place.name, [place.arrival], :fixed(sign_panel.height))
     :house => sign_panel.show(state)
-    :closing => passage("Everyone is home", [story.closing], :fixed(sign_panel.height))
+    :closing =>
+      passage("Everyone is home", [story.closing, tally_line(state)], :fixed(sign_panel.height))
   }
 
   if is_tall {
@@ -58,6 +59,11 @@ fn scene(state: App, is_tall: Bool) {
   }
 }
 
+fn tally_line(state: App) -> Text {
+  tally = state.game.tally()
+  "You had {tally.unaided} of {tally.claimed} names at the first call, with no hint."
+}
+
 fn passage(title: Str, paragraphs: [Str], height: ui.Length) {
   ui.panel(title, height: height, gap: 1, padding: (1, 1), () => {
     for paragraph in paragraphs { ui.text(paragraph) }
@@ -67,6 +73,7 @@ fn passage(title: Str, paragraphs: [Str], height: ui.Length) {
 // Returns false for a key that's left to the widgets, such as Up and Down.
 fn handle(edit state: App, event: Event) -> Bool {
   match event {
+    :key(:char('?'), :plain) => state.ask_for_hint()
     :key(:char(key), :plain) => state.type_key(key)
     :key(:backspace, _) | :key(:char('h'), :ctrl) => state.erase()
     :key(:enter, _) => state.proceed()
@@ -83,7 +90,7 @@ fn key_help(state: App, is_tall: Bool) -> Text {
   keys = match state.scene {
     :opening => return " Enter begin  Esc leave"
     :arrival => "Enter go to the houses"
-    :house if state.is_asking() => "Enter call  ←→ houses"
+    :house if state.is_asking() => "Enter call  ? hint  ←→ houses"
     :house => "Enter go on  ←→ houses"
     :closing => "Enter next village"
   }

@@ -64,7 +64,7 @@ test "the story leads in, and keys typed during it go nowhere" {
 
 test "the last house leads to the ending, and that to the next village" {
   to_the_end = "{first_street}\r\rtipo\r\rcima\r\r"
-  expect screen_after(to_the_end).contains("Everyone is home")
+  expect screen_after(to_the_end).contains(each("Everyone is home", "You had 5 of 5 names"))
   expect screen_after("{to_the_end}\r").contains("Village 2 · street 1 of 6")
 }
 
@@ -86,4 +86,19 @@ test "the notebook has a street's changes only once it's finished, and in their 
 test "a tall screen shows the words and the notebook together" {
   var player = Player(App.new(1, hamlet()), (80, tall_screen))
   expect player.press("\r\r{first_street}").contains(each("kira   → cira", "1. k becomes c"))
+}
+
+test "hints go from examples to changes to the answer, which still has to be typed" {
+  at_kema = "{first_street}\r\r{right}"
+  expect screen_after("{at_kema}?").contains(each("went through 2 changes", "kira → cira"))
+  expect screen_after("{at_kema}??").contains(each("Here e becomes i", "Then k becomes c"))
+  expect not screen_after("{at_kema}??").contains("cima")
+  expect screen_after("{at_kema}????").contains("kema → kima → cima")
+  expect not screen_after("{at_kema}????\r").contains("✓")
+}
+
+test "after a miss, ? brings back the last hint before it gives another" {
+  expect screen_after("?x\r?").contains("went through 1 change.")
+  expect screen_after("?x\r??").contains("Here k becomes c before i.")
+  expect screen_after("x\r?").contains("went through 1 change.")
 }
