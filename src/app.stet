@@ -4,6 +4,7 @@ import ./change { Word }
 import ./excavate { Number, excavate }
 import ./game { Game }
 import ./lexicon
+import ./picture { Weather }
 import ./village { Village }
 
 pub type Scene = opening | arrival | house | closing
@@ -19,6 +20,7 @@ pub data App {
   miss: Miss? = none,
   // Which is in front, on a screen that has no room for both the notebook and the words.
   shows_notebook: Bool = false,
+  weather: Weather = Weather {},
 }
 
 pub fn App.new(number: Number, take village: Village) -> App {
@@ -26,6 +28,11 @@ pub fn App.new(number: Number, take village: Village) -> App {
 }
 
 pub fn App.is_asking(self) -> Bool { @scene is :house and not @game.here().is_claimed }
+
+// The first street stays under water until the opening has been read.
+pub fn App.tick(edit self) {
+  @weather.tick(if @scene is :opening { 0 } else { @game.depth + 1 })
+}
 
 // Capitals count as small letters, and other keys do nothing. No modern form is longer than its
 // old one, so the limit never cuts an answer off.

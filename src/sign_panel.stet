@@ -92,8 +92,7 @@ fn explain(game: Game, miss: Miss) {
       ui.styled_text([Run { text: "Look again at " }] + pair(game, example))
     }
     :right_start(0) => ui.text("Even the first letter is different.")
-    :right_start(size) =>
-      ui.text("Someone looks up, and then away. It does begin with {spell(miss.name[..size])}.")
+    :right_start(size) => ui.text("Someone stirs. It does begin with {spell(miss.name[..size])}.")
   }
 }
 

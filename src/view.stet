@@ -3,6 +3,7 @@ import extra/term_ui as ui
 import extra/tui { Event }
 import ./app { App }
 import ./notebook
+import ./picture
 import ./sign_panel
 import ./story
 import ./styles
@@ -14,15 +15,25 @@ const notebook_height = 10
 // With this many rows, the notebook and the words are shown together.
 const tall_screen = 32
 
+// With fewer columns than this, the picture gives up its room to the words.
+const wide_screen = 80
+
+const beat = 250ms
+
 // This runs again after every key or timer, so change the state only inside a handler.
 pub fn show(edit state: App) {
-  ui.with_size((_columns, rows) => {
+  ui.with_size((columns, rows) => {
     is_tall = rows >= tall_screen
     header(state)
-    scene(state, is_tall)
+    ui.row(height: :fill, () => {
+      if columns >= wide_screen { valley(state) }
+      ui.column(width: :fill, () => scene(state, is_tall))
+    })
+
     ui.label(key_help(state, is_tall), style: styles.muted)
   })
 
+  if ui.every("weather", beat) { state.tick() }
   ui.intercept_keys(event => handle(edit state, event))
   if ui.is_pressed(:escape) { ui.quit() }
 }
@@ -37,6 +48,14 @@ fn header(state: App) {
       style: styles.muted,
     )
   })
+}
+
+fn valley(state: App) {
+  pointer: Size? = if state.scene is :house { state.game.house } else { none }
+  ui.canvas(
+    width: :fixed(picture.width),
+    (edit frame) => picture.draw(edit frame, state.game, state.weather, pointer),
+  )
 }
 
 fn scene(state: App, is_tall: Bool) {
