@@ -95,9 +95,16 @@ fn attempt_village(number: Number, edit rng: Rng) -> Village? {
 // A word is taken out of `unused` when it's picked, so no example gives a sign's answer away.
 type Dig { drawn: Lineage, changes: List<Change>, unused: List<Entry> }
 
-// A word may appear only once every change that it needs is due to be revealed.
+fn Dig.revealed(self, depth: Size) -> List<Change> {
+  @drawn.cast.filter(each => each.role.street <= depth).map(each => each.change)
+}
+
+// A word may appear only once every change that it needs is due to be revealed. Until the street
+// that introduces order, it also has to come out the same if those changes are run backward.
 fn Dig.is_ready(self, entry: Entry, depth: Size) -> Bool {
-  entry.turns.all(turn => @drawn.cast[turn].role.street <= depth)
+  if entry.turns.any(turn => @drawn.cast[turn].role.street > depth) { return false }
+  depth >= Role.chain_middle.street
+    or history.modern(@revealed(depth).reversed(), entry.word) == entry.modern
 }
 
 fn Dig.can_be_example(self, entry: Entry, depth: Size) -> Bool {
@@ -145,8 +152,8 @@ fn Dig.take_examples(edit self, signs: [Word], higher: [Street], depth: Size) ->
   var examples = List<Word>()
   for role in roles + roles { examples.push(try @take_plain_example(role, depth)) }
 
-  revealed = @drawn.cast.filter(each => each.role.street <= depth).map(each => each.change)
-  var standing = rivals.of(revealed).filter(rival => signs.any(sign => @refutes(sign, rival)))
+  var standing =
+    rivals.of(@revealed(depth)).filter(rival => signs.any(sign => @refutes(sign, rival)))
   for example in examples + higher.flat_map(street => street.examples) {
     standing.retain(rival => not @refutes(example, rival))
   }

@@ -60,6 +60,16 @@ test "villages are regular, fair and deducible, and get deeper" {
   expect_deducible(made)
 }
 
+// Village 1 once had biki → bike here, where i became e before it could soften the k.
+test "the order of the changes doesn't matter on the second street" {
+  made = excavate(each(1..=8))
+  street = made.streets[1]
+  words = street.signs + street.examples + made.streets[0].examples
+  turns = Set.of(words.flat_map(word => model.used(made.history, word))).keys().sorted()
+  backward = turns.reversed().map(turn => made.history[turn])
+  expect words.all(word => model.evolve(backward, word) == model.evolve(made.history, word))
+}
+
 test "the largest number makes a village too" { expect_good_puzzle(excavate(Int.max_value())) }
 
 test "the first village opens with k softening before i" {
