@@ -20,12 +20,27 @@ pub data App {
   miss: Miss? = none,
   // Which is in front, on a screen that has no room for both the notebook and the words.
   shows_notebook: Bool = false,
+  is_leaving: Bool = false,
   weather: Weather = Weather {},
 }
 
-pub fn App.new(number: Number, take village: Village) -> App {
-  App { number, game: Game.new(village) }
+// The opening is only for a player who starts at the top.
+pub fn App.new(number: Number, take village: Village, depth: Size = 0) -> App {
+  App {
+    number,
+    game: Game.new(village, depth),
+    scene: if depth == 0 { :opening } else { :arrival },
+  }
 }
+
+// The village and the street, counted from 1, at which to carry on another time.
+pub fn App.bookmark(self) -> (Number, Int) {
+  if @game.is_finished() { return (@next_number(), 1) }
+  (@number, @game.depth + if @game.is_street_home() { 2 } else { 1 })
+}
+
+// After the largest number, the villages start again.
+fn App.next_number(self) -> Number { @number.checked_add(1) else 1 }
 
 pub fn App.is_asking(self) -> Bool { @scene is :house and not @game.here().is_claimed }
 
@@ -64,9 +79,7 @@ pub fn App.proceed(edit self) {
     :opening => @scene = :arrival
     :arrival => @scene = :house
     :house => if @is_asking() { @call_out() } else { @leave_house() }
-    :closing => if @number.checked_add(1) is some(next) {
-      self = App { ..App.new(next, excavate(next)), scene: :arrival }
-    }
+    :closing => self = App { ..App.new(@next_number(), excavate(@next_number())), scene: :arrival }
   }
 }
 

@@ -64,6 +64,9 @@ const plan: List<List<Brief>> = [
   [brief(:change(:chain_start), 2, 7), brief(:whole_chain, 3, 7), brief(:whole_chain, 5, 9)],
 ]
 
+// A street, counted from 1.
+pub type StreetNumber = Int where 1 <= it <= plan.size
+
 // The same number always gives the same village. Some histories can't make a good puzzle, as when
 // one change always hides another, so this draws until one does.
 pub fn excavate(number: Number) -> Village {

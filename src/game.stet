@@ -20,10 +20,13 @@ pub type Game {
   claim @depth < @village.streets.size
   claim @houses.size == @village.streets[@depth].signs.size and @house < @houses.size
 
-pub fn Game.new(take village: Village) -> Game {
-  claim result.depth == 0 and every each in result.houses { not each.is_claimed }
+// A player who's coming back can start at a lower street.
+pub fn Game.new(take village: Village, depth: Size = 0) -> Game {
+  require depth < village.streets.size
+  claim identical(result.village, old village) and result.depth == depth
+  claim every each in result.houses { not each.is_claimed }
 
-  Game { houses: empty_houses(village.streets[0]), village, depth: 0 }
+  Game { houses: empty_houses(village.streets[depth]), village, depth }
 }
 
 fn empty_houses(street: Street) -> List<House> { List.filled(street.signs.size, House {}) }

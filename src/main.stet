@@ -7,11 +7,16 @@ import screen_io { ScreenIo }
 import terminal
 import extra/term_ui as ui
 import ./app { App }
-import ./excavate { excavate }
+import ./excavate { Number, StreetNumber, excavate }
 import ./view
 
 // Names From the Drowned Village, a puzzle about how words change.
-data Options is cli.Cli {}
+data Options {
+  village: Number = 1,       // which village to play; each has a language of its own
+  street: StreetNumber = 1,  // the street to start at, from 1 to 6
+}
+
+Options is cli.Cli
 
 // How long the program has to finish after a signal such as SIGTERM.
 const time_to_stop = 5s
@@ -19,9 +24,11 @@ const time_to_stop = 5s
 // Takes over the terminal, runs the view until it ends, and then puts the terminal back.
 fn run_on_screen(edit state: App) -> ui.Ending {
   (ending, received) = terminal.full_screen(time_to_stop, screen => with ScreenIo = screen.io() {
-    ui.run(edit state, (edit draft, edit provider) => with ui.View = edit provider {
-      view.show(edit draft)
-    })
+    ui.run(
+      edit state,
+      ui.Options { uses_mouse: false },
+      (edit draft, edit provider) => with ui.View = edit provider { view.show(edit draft) },
+    )
   })
 
   // If a signal stopped the program, it exits by that signal once main has returned.
@@ -30,11 +37,14 @@ fn run_on_screen(edit state: App) -> ui.Ending {
 }
 
 fn main() -> u8 {
-  _ = cli.read<Options>("drowned-village") catch e { return cli.report(e) }
-  var state = App.new(1, excavate(1))
+  options = cli.read<Options>("drowned-village") catch e { return cli.report(e) }
+  var state = App.new(options.village, excavate(options.village), options.street - 1)
   ending = run_on_screen(edit state) catch e {
     return io.report(1, "drowned-village: can't use the terminal: {e}")
   }
+
+  (village, street) = state.bookmark()
+  Console.print("To carry on, run it with --village {village} --street {street}")
 
   match ending {
     :quit => 0

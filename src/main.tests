@@ -10,13 +10,14 @@ with Env = FakeEnv.new(),
   Stdout, Console = FakeStdout.new(),
   Terminal = FakeTerminal.new()
 
-test "Esc leaves, and the terminal is put back" {
+test "Esc and y leave, and the terminal is put back" {
   // If the key were lost, the program would rightly keep running.
   run_as_written()
   Stdin.after(1s, "\r\r")
   Stdin.after(2s, "\x1b")
+  Stdin.after(3s, "y")
   expect main() == 0 and Terminal.mode is :normal
-  expect Stdout.out.contains("kiska")
+  expect Stdout.out.contains(each("kiska", "--village 1 --street 1"))
 }
 
 test "Ctrl-C isn't a success" {
@@ -35,4 +36,17 @@ test "the terminal is put back after SIGTERM" {
 test "it says so if there's no terminal" {
   Terminal.attached = false
   expect main() == 1 and Log.lines.any(line => line.contains("can't use the terminal"))
+}
+
+test "the options choose the village and the street" {
+  run_as_written()
+  Env.arguments = ["--village", "7", "--street", "6"]
+  Stdin.after(1s, "\x03")
+  _ = main()
+  expect Stdout.out.contains(each("The Old Ford", "--village 7 --street 6"))
+}
+
+test "a village or a street that doesn't exist is refused" {
+  Env.arguments = [each("--village=0", "--village=x", "--street=0", "--street=7")]
+  expect main() == 2 and Terminal.mode is :normal
 }

@@ -34,8 +34,20 @@ pub fn show(edit state: App) {
   })
 
   if ui.every("weather", beat) { state.tick() }
+  if state.is_leaving { return leaving_dialog(edit state) }
   ui.intercept_keys(event => handle(edit state, event))
-  if ui.is_pressed(:escape) { ui.quit() }
+}
+
+fn leaving_dialog(edit state: App) {
+  ui.dialog("leave", "Leave the village?", width: :fixed(44), gap: 1, () => {
+    ui.text("You can come back to the start of the street that you've reached.")
+    if ui.is_pressed(:char('y'), help: "leave") { ui.quit() }
+    if ui.is_pressed(:char('n'), help: "stay") or ui.is_pressed(:escape) {
+      state.is_leaving = false
+    }
+
+    ui.key_help()
+  })
 }
 
 fn header(state: App) {
@@ -99,6 +111,7 @@ fn handle(edit state: App, event: Event) -> Bool {
     :key(:left, _) => state.walk(-1)
     :key(:right, _) => state.walk(1)
     :key(:tab, _) if state.scene is not :opening => state.shows_notebook = not state.shows_notebook
+    :key(:escape, _) => state.is_leaving = true
     else => return false
   }
 

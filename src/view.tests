@@ -102,3 +102,28 @@ test "after a miss, ? brings back the last hint before it gives another" {
   expect screen_after("?x\r??").contains("Here k becomes c before i.")
   expect screen_after("x\r?").contains("went through 1 change.")
 }
+
+test "Esc asks before leaving, and keys for the question aren't typed into the name" {
+  var player = Player(App.new(1, hamlet()))
+  expect player.press("\r\rma\x1b").contains("Leave the village?")
+  expect player.press("xnci\r").contains("maci ✓") and not player.session.has_quit()
+  _ = player.press("\x1b")
+  _ = player.press("y")
+  expect player.session.has_quit()
+}
+
+test "a finished street or village isn't played again on coming back" {
+  var player = Player(App.new(4, hamlet()))
+  _ = player.press("\r\rmaci\r")
+  expect player.state.bookmark() == (4, 1)
+  _ = player.press("\rcika\r\rcilu\r")
+  expect player.state.bookmark() == (4, 2)
+  _ = player.press("\r\rtipo\r\rcima\r")
+  expect player.state.bookmark() == (5, 1)
+}
+
+test "a player who comes back has the higher streets' examples and notes" {
+  var player = Player(App.new(1, hamlet(), 1))
+  expect player.press("\r").contains(each("║  tepo  ║", "kira   → cira"))
+  expect player.press("\t").contains("1. k becomes c before i")
+}

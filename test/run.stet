@@ -35,6 +35,8 @@ fn main() {
   terminal.add("ciska\r".bytes)
   wait_for(terminal, edit screen, "ciska ✓")
   terminal.add("\x1b".bytes)
+  wait_for(terminal, edit screen, "Leave the village?")
+  terminal.add("y".bytes)
 
   // Read to the end, since it can't end while the terminal's buffer is full.
   while tasks.limit_waits(10s, () => terminal.next()) is not none {}
