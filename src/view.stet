@@ -18,24 +18,42 @@ const tall_screen = 32
 // With fewer columns than this, the picture gives up its room to the words.
 const wide_screen = 80
 
+// In a smaller window than this, the game still plays, but some text is cut off.
+const min_columns = 68
+const min_rows = 23
+
+// A larger window gets margins, so that the words stay near the sign.
+const max_columns = 88
+const max_rows = 42
+
 const beat = 250ms
 
 // This runs again after every key or timer, so change the state only inside a handler.
 pub fn show(edit state: App) {
   ui.with_size((columns, rows) => {
-    is_tall = rows >= tall_screen
-    header(state)
-    ui.row(height: :fill, () => {
-      if columns >= wide_screen { valley(state) }
-      ui.column(width: :fill, () => scene(state, is_tall))
-    })
-
-    ui.label(key_help(state, is_tall), style: styles.muted)
+    margins = (max(columns - max_columns, 0) / 2, max(rows - max_rows, 0) / 2)
+    ui.column(height: :fill, padding: margins, () => page(state, columns, rows))
   })
 
   if ui.every("weather", beat) { state.tick() }
   if state.is_leaving { return leaving_dialog(edit state) }
   ui.intercept_keys(event => handle(edit state, event))
+}
+
+fn page(state: App, columns: Size, rows: Size) {
+  if columns < min_columns or rows < min_rows {
+    ui.label(" Best in a window of 80 by 24", style: styles.warning)
+  } else {
+    header(state)
+  }
+
+  is_tall = rows >= tall_screen
+  ui.row(height: :fill, () => {
+    if columns >= wide_screen { valley(state) }
+    ui.column(width: :fill, () => scene(state, is_tall))
+  })
+
+  ui.label(key_help(state, is_tall), style: styles.muted)
 }
 
 fn leaving_dialog(edit state: App) {

@@ -1,22 +1,11 @@
-// A Session runs the view with no terminal.
+import ./change { spell }
 import ./fixtures { hamlet }
+import ./player { Player }
 
 const left = "\x1b[D"
 const right = "\x1b[C"
 const backspace = "\x7f"
 const first_street = "maci\r\rcika\r\rcilu\r"
-
-type Player { state: App, session: ui.Session }
-
-fn Player.new(take state: App, size: (Int, Int) = (80, 24)) -> Player {
-  Player { state, session: ui.Session.new(size) }
-}
-
-// Types the keys, and returns what's then on the screen.
-fn Player.press(edit self, keys: Str) -> Text {
-  @session.send_keys(keys)
-  @session.render((edit provider) => with ui.View = edit provider { show(edit @state) }).text()
-}
 
 // Starts at the hamlet's first house.
 fn screen_after(keys: Str) -> Text {
@@ -126,4 +115,49 @@ test "a player who comes back has the higher streets' examples and notes" {
   var player = Player(App.new(1, hamlet(), 1))
   expect player.press("\r").contains(each("║  tepo  ║", "kira   → cira"))
   expect player.press("\t").contains("1. k becomes c before i")
+}
+
+test "a small window says so, and the game still plays" {
+  var player = Player(App.new(1, hamlet()), (50, 18))
+  expect player.press("\r\rmaci\r").contains(each("Best in a window of", "maci ✓"))
+}
+
+type Stroke =
+  | right_name
+  | letter(u8)
+  | enter
+  | hint
+  | tab
+  | left
+  | right
+  | down
+  | erase
+  | escape
+  | wait
+  | resize(u8, u8)
+
+test "no keys and no window size lose a claimed house" (strokes: List<Stroke>) {
+  var player = Player(App.new(1, hamlet())), claimed = 0
+  for stroke in strokes.first_items(40) {
+    game = player.state.game
+    if player.state.scene is :closing { return }
+    match stroke {
+      :right_name => player.session.send_keys("{spell(game.village.modern(game.sign()))}\r\r")
+      :letter(byte) => player.session.send_event(:key(:char(Char(byte)), :plain))
+      :enter => player.session.send_keys("\r")
+      :hint => player.session.send_keys("?")
+      :tab => player.session.send_keys("\t")
+      :left => player.session.send_keys(left)
+      :right => player.session.send_keys(right)
+      :down => player.session.send_keys("\x1b[B")
+      :erase => player.session.send_keys(backspace)
+      :escape => player.session.send_keys("\x1b")
+      :wait => player.session.advance(1s)
+      :resize(columns, rows) => player.session.resize((columns, rows / 4))
+    }
+
+    _ = player.press("")
+    expect player.state.game.tally().claimed >= claimed
+    claimed = player.state.game.tally().claimed
+  }
 }
