@@ -102,12 +102,14 @@ fn Dig.revealed(self, depth: Size) -> List<Change> {
   @drawn.cast.filter(each => each.role.street <= depth).map(each => each.change)
 }
 
-// A word may appear only once every change that it needs is due to be revealed. Until the street
-// that introduces order, it also has to come out the same if those changes are run backward.
+// A word may appear only once every change that it needs is due to be revealed. On the streets
+// before the one that introduces order, it also has to come out the same if those streets' changes
+// are run backward.
 fn Dig.is_ready(self, entry: Entry, depth: Size) -> Bool {
   if entry.turns.any(turn => @drawn.cast[turn].role.street > depth) { return false }
-  depth >= Role.chain_middle.street
-    or history.modern(@revealed(depth).reversed(), entry.word) == entry.modern
+  ordering_street = Role.chain_middle.street
+  depth >= ordering_street
+    or history.modern(@revealed(ordering_street - 1).reversed(), entry.word) == entry.modern
 }
 
 fn Dig.can_be_example(self, entry: Entry, depth: Size) -> Bool {

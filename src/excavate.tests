@@ -60,9 +60,10 @@ test "villages are regular, fair and deducible, and get deeper" {
   expect_deducible(made)
 }
 
-// Village 1 once had biki → bike here, where i became e before it could soften the k.
+// Village 1 once had biki → bike here, where i became e before it could soften the k. Village 71
+// had such a word among its first street's examples.
 test "the order of the changes doesn't matter on the second street" {
-  made = excavate(each(1..=8))
+  made = excavate(each(1, 2, 3, 4, 5, 6, 7, 8, 71))
   street = made.streets[1]
   words = street.signs + street.examples + made.streets[0].examples
   turns = Set.of(words.flat_map(word => model.used(made.history, word))).keys().sorted()
