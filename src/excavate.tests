@@ -71,6 +71,10 @@ test "the order of the changes doesn't matter on the second street" {
   expect words.all(word => model.evolve(backward, word) == model.evolve(made.history, word))
 }
 
+test "village 261, where one change can undo another, is a good puzzle" {
+  expect_good_puzzle(excavate(261))
+}
+
 test "the largest number makes a village too" { expect_good_puzzle(excavate(Int.max_value())) }
 
 test "the first village opens with k softening before i" {

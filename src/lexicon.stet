@@ -35,6 +35,9 @@ pub fn coin(changes: [Change], tries: Size, edit rng: Rng) -> List<Entry> {
     steps = history.steps(changes, word)
     modern = steps.last()?.form else word
     if moderns.has(modern) or not is_usable(modern) { continue }
+
+    // One change can undo another, and a sign that ends as it began would be no puzzle.
+    if modern == word and not steps.is_empty() { continue }
     if steps.any(step => is_rude(step.form)) { continue }
 
     moderns.add(modern)

@@ -18,3 +18,9 @@ test "each entry has its own modern form, which the history gives it" (seed: u16
     expect entry.word.size <= max_word_size
   }
 }
+
+test "a word that changes and then changes back isn't used" {
+  var rng = random.new(1)
+  entries = coin([becomes("o", "u"), becomes("u", "o")], 200, edit rng)
+  expect entries.all(entry => entry.turns.is_empty() == (entry.modern == entry.word))
+}
