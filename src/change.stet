@@ -68,9 +68,16 @@ pub spec fn changed(change: Change, word: [u8], count: Int) -> [u8] {
 pub fn Change.apply(self, word: [u8]) -> Word {
   claim result == changed(self, word, word.size)
 
+  // No word grows, so a sign's modern name always fits where it's typed.
+  claim result.size <= word.size
+
+  // A word that has none of the change's letters is left alone.
+  claim if every shift in @shifts { not word.has(shift.from) } { result == word }
+
   var after = Word()
   for at, letter in word {
-    invariant after == changed(self, word, at)
+    invariant after == changed(self, word, at) and after.size <= at
+    invariant if every shift in @shifts { not word.has(shift.from) } { after == word[..at] }
 
     if @fate(word.get(at - 1), letter, word.get(at + 1)) is some(kept) { after.push(kept) }
   }
