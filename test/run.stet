@@ -1,6 +1,5 @@
-// Types into the built program, PROGRAM, on a terminal of its own, and checks what it draws.
-//
-// Keep this to starting, a key or two and quitting. Test whole screens with a ui.Session.
+// Plays the built program, PROGRAM, on a terminal of its own: every house of the first village, by
+// following the last hint.
 import exec
 import net
 import settings
@@ -10,9 +9,21 @@ import extra/tui
 // Plays the program's output on `screen`, which is a terminal emulator, until that shows `text`.
 fn wait_for(terminal: net.Conn, edit screen: tui.Pane, text: Str) {
   while not screen.frame(0).text().contains(text) {
-    output = tasks.limit_waits(10s, () => terminal.next()) catch _ { none }
+    output = tasks.limit_waits(20s, () => terminal.next()) catch _ { none }
     _ = screen.push(output else panic("it didn't show {text}, but {screen.frame(0).text()}"))
   }
+}
+
+fn press(terminal: net.Conn, edit screen: tui.Pane, keys: Str, expected: Str) {
+  terminal.add(keys.bytes)
+  wait_for(terminal, edit screen, expected)
+}
+
+// The hint lists the name's forms, and the modern one is the last word before its instruction.
+fn hinted_name(screen: tui.Pane) -> Text {
+  text = screen.frame(0).text()
+  panel = text.lines().filter_map(line => line.split_text("│").get(1)).join(" ")
+  panel.cut_text("Type the last").0.words().last() else panic("there's no hint")
 }
 
 fn main() {
@@ -25,18 +36,22 @@ fn main() {
     input_permit: exec.any_input(),
   }
 
-  // To pass arguments, write "{program} ARG" in place of `program`.
   :started(child) = exec.start(program, options) else panic("it didn't start")
   terminal = Exec.stream(child, :input) else panic("it has no terminal")
   var screen = tui.Pane.new(80, 24, 0)
   wait_for(terminal, edit screen, "The drought")
-  terminal.add("\r\r".bytes)
-  wait_for(terminal, edit screen, "kiska")
-  terminal.add("ciska\r".bytes)
-  wait_for(terminal, edit screen, "ciska ✓")
-  terminal.add("\x1b".bytes)
-  wait_for(terminal, edit screen, "Leave the village?")
-  terminal.add("y".bytes)
+  for houses in [3, 4, 4, 4, 3, 3] {
+    press(terminal, edit screen, "\r", "Enter go to the houses")
+    for _ in 0..houses {
+      press(terminal, edit screen, "\r", "Enter call")
+      press(terminal, edit screen, "???", "Type the last of these.")
+      press(terminal, edit screen, "{hinted_name(screen)}\r", "Enter go on")
+    }
+  }
+
+  press(terminal, edit screen, "\r", "Everyone is home")
+  press(terminal, edit screen, "\x1b", "Leave the village?")
+  press(terminal, edit screen, "y", "--village 2 --street 1")
 
   // Read to the end, since it can't end while the terminal's buffer is full.
   while tasks.limit_waits(10s, () => terminal.next()) is not none {}
