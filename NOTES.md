@@ -1,7 +1,8 @@
 # Notes
 
 ## Open questions about the spec
-- The spec doesn't ask for saved games, so the program touches no files. Should it?
+- The spec doesn't ask for saved games, so the program touches no files, and a player comes back to
+  the start of a street with `--village` and `--street`. Should it save?
 - "Each change it needs has appeared in a visible example" is read strictly. The example has to be
   one whose modern form would be different without that change. Examples from higher streets count,
   since they stay in the word list.
@@ -15,3 +16,21 @@
 5. Each deeper street brings a change that I haven't seen, and some changes work only because
    another came first.
 6. What the game tells me about the language is true, and it doesn't give a name away unless I ask.
+
+## Other rules
+- A number always gives the same village. Eight kinds of opening change take turns, and village 1
+  opens with k becoming c before i. After the largest number comes village 1.
+- One letter is one sound. The vowels are a, e, i, o and u, so w and y are consonants.
+- A change alters all of a word's letters at once, and doesn't act again on its own result.
+- No two of a village's changes act on the same letter, and no two of its words have the same modern
+  form. A sign's name always differs from its old form.
+- Words that are hard to say or look rude in English are never picked.
+- `--street` counts the higher streets as claimed, and shows their examples and notes.
+- A name is at most nine letters. Capitals count as small letters, and other characters are ignored.
+- Wrong names cost nothing but the final count of names found at the first call with no hint. That
+  count covers only the houses claimed in this run.
+- A wrong name stays to be corrected. If a likely wrong theory explains it, the game points to an
+  example that refutes that theory. Otherwise it says how much of the start was right.
+- After a wrong name, `?` brings back the last hint before it gives the next.
+- Under 80 columns the picture is left out. From 32 rows, the notebook is always in view.
+- Ctrl-C leaves without asking, and exits with 130.
