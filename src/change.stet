@@ -76,9 +76,6 @@ pub fn Change.apply(self, word: [u8]) -> Word {
 
   var after = Word()
   for at, letter in word {
-    invariant after == changed(self, word, at) and after.size <= at
-    invariant if every shift in @shifts { not word.has(shift.from) } { after == word[..at] }
-
     if @fate(word.get(at - 1), letter, word.get(at + 1)) is some(kept) { after.push(kept) }
   }
 

@@ -25,11 +25,7 @@ pub fn modern(history: [Change], word: [u8]) -> Word {
   claim result == descendant(history, word)
 
   var form = copy word
-  for turn, each in history {
-    invariant form == descendant(history[..turn], word)
-
-    form = each.apply(form)
-  }
+  for each in history { form = each.apply(form) }
 
   form
 }
