@@ -27,14 +27,14 @@ Use a window of at least 80 by 24. Nothing is saved, but on leaving, the game pr
 ## What's proved
 - The modern form of a word is what's left after the village's changes, in their one order. A change treats each letter by that letter and its two neighbors alone. It never lengthens a word, or alters one that has none of its letters.
 - Each change that the sign in front of you needs shows in an example on your street or a higher one. A village is checked for this whenever it's made, and that check is proved exact.
-- A house is claimed by its modern name and by nothing else. No wrong name, hint or walk along the street takes a claim away.
-- The water falls only when every house on the street is claimed.
+- A house on your street is claimed by its modern name and by nothing else. No wrong name, hint or walk along the street takes a claim away.
+- You go down to the next street only when every house on yours is claimed, though `--street` can start you lower.
 
 ## What's only tested
 - That a change picks out the right neighbors, such as a vowel or the end of the word. The claims share that code, so it's compared with a plain model.
 - That a number yields a village at all, that each street adds a change, and that deep signs need chains of two and three changes.
 - That the examples are enough to deduce each sign. A theory that's wrong in one way (a change left out, misplaced in the order or given another setting, as src/rivals.stet lists) either contradicts an example or gives the right name anyway. Theories that are wrong in several ways aren't tried.
-- The screen and the keys, and that the hints and the notebook are true. The tests play whole villages by reading the screen.
+- The screen and the keys, including that the examples are drawn, and that the hints and the notebook are true. The tests play whole villages by reading the screen.
 
 The tests cover villages 1 to 32 and a few others, and play the first eight.
 
