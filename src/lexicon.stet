@@ -65,6 +65,9 @@ fn one_from(sounds: [Text], edit rng: Rng) -> Text { sounds[rng.below(sounds.siz
 // Whether a word is long enough to compare, easy to say and fit to show.
 fn is_usable(word: [u8]) -> Bool {
   if word.size < 4 or is_rude(word) or word.last() is some('h' | 'w' | 'y') { return false }
+
+  // Two consonants that are easy after a vowel, as in armes, are hard once that vowel is lost.
+  if not is_vowel(word[0]) and not is_vowel(word[1]) and word[0] != 's' { return false }
   for at in 1..word.size {
     if not can_follow(word[at - 1], word[at], is_last: at == word.size - 1) { return false }
     if at >= 2 and word[at - 2..at + 1].count(is_vowel) is 0 | 3 { return false }
