@@ -4,7 +4,8 @@ import ./change { Change, Word }
 import ./history
 import ./lexicon { Entry }
 import ./lineage { Lineage, Role }
-import ./rivals { Rival }
+import ./rivals
+import ./theories { Pair, Theory }
 import ./village { Street, Village }
 
 pub type Number = Int where it >= 1
@@ -18,7 +19,7 @@ pub const max_examples = 10
 
 const min_examples = 5
 
-// How many words to compare when choosing the one that refutes the most rivals.
+// How many words to compare when choosing the one that refutes the most theories.
 const shortlist_size = 12
 
 // What a sign has to exercise.
@@ -150,31 +151,26 @@ fn Dig.take_sign(edit self, aim: Brief, depth: Size) -> Word? {
   @unused.remove(best).word
 }
 
-// Each of the street's new changes is shown by itself. Then examples are added until no rival that
+// Each of the street's new changes is shown by itself. Then examples are added until no theory that
 // fits them all, and those of the higher streets, would misread one of the signs.
 fn Dig.take_examples(edit self, signs: [Word], higher: [Street], depth: Size) -> List<Word>? {
   roles = Role.all.filter(role => role.street == depth)
   var examples = List<Word>()
   for role in roles + roles { examples.push(try @take_plain_example(role, depth)) }
 
-  var standing =
-    rivals.of(@revealed(depth)).filter(rival => signs.any(sign => @refutes(sign, rival)))
-  for example in examples + higher.flat_map(street => street.examples) {
-    standing.retain(rival => not @refutes(example, rival))
-  }
-
-  while not standing.is_empty() {
-    if examples.size == max_examples { return none }
-    example = try @take_refutation(standing, depth)
-    standing.retain(rival => not @refutes(example, rival))
-    examples.push(example)
-  }
-
+  // The rivals are quick to list, and once they're refuted there's little left to search.
+  slips = @misreading_rivals(signs, @visible(examples, higher), depth)
+  if not @refute(slips, edit examples, depth) { return none }
   while examples.size < min_examples {
     examples.push(try @take_plain_example(roles[examples.size % roles.size], depth))
   }
 
-  examples
+  // This has to come last, since any new example can suggest a new theory.
+  loop {
+    standing = try @misreadings(signs, @visible(examples, higher), depth)
+    if standing.is_empty() { return examples }
+    if not @refute(standing, edit examples, depth) { return none }
+  }
 }
 
 fn Dig.take_plain_example(edit self, role: Role, depth: Size) -> Word? {
@@ -183,28 +179,66 @@ fn Dig.take_plain_example(edit self, role: Role, depth: Size) -> Word? {
   @unused.remove(at).word
 }
 
-fn Dig.refutes(self, word: [u8], rival: Rival) -> Bool {
-  not rival.predicts(word, history.modern(@changes, word))
+fn Dig.pairs(self, words: [Word]) -> List<Pair> {
+  words.map(word => Pair { word, modern: history.modern(@changes, word) })
 }
 
-// Takes a word that refutes the first rival and as many others as it can, with few changes to
+fn Dig.visible(self, examples: [Word], higher: [Street]) -> List<Pair> {
+  @pairs(examples + higher.flat_map(street => street.examples))
+}
+
+// The theories that slip in one way, even about an older change, fit the examples and miss a sign.
+fn Dig.misreading_rivals(self, signs: [Word], examples: [Pair], depth: Size) -> List<Theory> {
+  asked = @pairs(signs)
+  rivals.of(@revealed(depth)).map(rival => rival.changes).filter(theory => {
+    not asked.all(sign => sign.fits(theory)) and examples.all(example => example.fits(theory))
+  })
+}
+
+// The same, of theories that follow the notebook but may get all of this street's changes wrong.
+fn Dig.misreadings(self, signs: [Word], examples: [Pair], depth: Size) -> List<Theory>? {
+  notebook = @drawn.cast.filter(each => each.role.street < depth).map(each => each.change)
+  new_changes = @drawn.cast.filter(each => each.role.street == depth).map(each => each.change)
+  theories.misreadings(notebook, new_changes, examples, @pairs(signs))
+}
+
+// Adds examples until none of the theories fits them. Returns false if there's no room or no word.
+fn Dig.refute(
+  edit self,
+  take standing: List<Theory>,
+  edit examples: List<Word>,
+  depth: Size,
+) -> Bool {
+  while not standing.is_empty() {
+    if examples.size == max_examples { return false }
+    example = @take_refutation(standing, depth) else return false
+    standing.retain(theory => example.fits(theory))
+    examples.push(example.word)
+  }
+
+  true
+}
+
+// Takes a word that refutes the first theory and as many others as it can, with few changes to
 // distract from that.
-fn Dig.take_refutation(edit self, standing: [Rival], depth: Size) -> Word? {
+fn Dig.take_refutation(edit self, standing: [Theory], depth: Size) -> Pair? {
   var shortlist = List<Size>()
   for at, entry in @unused {
-    if @can_be_example(entry, depth) and not standing[0].predicts(entry.word, entry.modern) {
+    if @can_be_example(entry, depth) and not pair_of(entry).fits(standing[0]) {
       shortlist.push(at)
       if shortlist.size == shortlist_size { break }
     }
   }
 
   best = try shortlist.min_by(at => {
-    entry = @unused[at]
-    (standing.count(rival => rival.predicts(entry.word, entry.modern)), entry.turns.size)
+    pair = pair_of(@unused[at])
+    (standing.count(theory => pair.fits(theory)), @unused[at].turns.size)
   })
 
-  @unused.remove(best).word
+  pair_of(@unused.remove(best))
 }
+
+fn pair_of(entry: Entry) -> Pair { Pair { word: entry.word, modern: entry.modern } }
 
 fn positions(entries: [Entry], is_wanted: fn(Entry) -> Bool) -> List<Size> {
   var found = List<Size>()

@@ -1,5 +1,6 @@
 import ./change { becomes, one_of }
 import ./model
+import ./solver
 
 // Each chain in the catalogue opens four of these.
 const sample_size = 32
@@ -51,6 +52,28 @@ fn expect_deducible(made: Village) {
       expect examples.any(word => model.evolve(rival.changes, word) != answers[word])
     }
   }
+}
+
+// A player who trusts the notebook has just one way to name the signs, and it's the right one.
+fn expect_one_reading(made: Village) {
+  rules = made.history
+  var examples = List<Word>(), noted = List<Size>()
+  for street in made.streets {
+    examples = street.examples + examples
+    turns = Set.of(examples.flat_map(word => model.used(rules, word))).keys().sorted()
+    pairs = examples.map(word => (word, model.evolve(rules, word)))
+    notebook = noted.map(turn => rules[turn])
+    readings = solver.readings(notebook, turns.size - noted.size, pairs, street.signs)
+    expect readings.keys() == [street.signs.map(sign => model.evolve(rules, sign))]
+    noted = turns
+  }
+}
+
+// In villages 21, 95 and 111, a theory with a wrong setting and a wrong order once fitted every
+// example, and misnamed fabofe, fotafu and pobipeg. In 228 and 1087, one change hid another's work.
+test "a solver that's given only the screen finds one name for each sign" {
+  set_time_limit(300s)
+  expect_one_reading(excavate(each(List.filled_by(sample_size, i => i + 1) + [95, 111, 228, 1087])))
 }
 
 test "villages are regular, fair and deducible, and get deeper" {

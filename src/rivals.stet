@@ -85,7 +85,7 @@ fn in_other_settings(rule: Change) -> List<Change> {
 }
 
 // "e is lost at the end" is easily taken for "any vowel is lost at the end".
-fn with_whole_class_lost(rule: Change) -> Change? {
+pub fn with_whole_class_lost(rule: Change) -> Change? {
   shift = try rule.shifts.first_where(each => each.to is none)
   class = alphabet.bytes.filter(letter => is_vowel(letter) == is_vowel(shift.from))
   Change { ..rule, shifts: class.map(letter => Shift { from: letter, to: none }) }

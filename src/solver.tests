@@ -67,7 +67,7 @@ fn possible_shifts(notebook: [Change], examples: [Pair]) -> List<List<Shift>> {
     losing = examples.filter(pair => tally(pair.1, from) < tally(pair.0, from))
     possible = fates.filter(fate => {
       (fate is some(to) and to != from and missing.has(to))
-        or losing.all(pair => leaves_a_trace(fate, pair, notebook))
+        or losing.any(pair => leaves_a_trace(fate, pair, notebook))
     })
 
     ways = ways.flat_map(way => possible.map(to => way + [Shift { from, to }]))

@@ -1,0 +1,180 @@
+// Searches for the theories that a player could hold on a street. The notebook gives the higher
+// streets' changes, and the examples show where some more letters end up. That leaves how they get
+// there: the grouping into changes, the settings and the order. A theory can have all of it wrong.
+import ./change { Change, Context, Shift, Word }
+import ./history
+import ./rivals
+
+// A history that someone might believe in.
+pub type Theory = List<Change>
+
+// An old word and its modern form.
+pub data Pair { word: Word, modern: Word }
+
+pub fn Pair.fits(self, theory: [Change]) -> Bool { history.modern(theory, @word) == @modern }
+
+// Theories that fit every example and misname a sign. Of those that treat these words alike, the
+// list may have just one, so search again after adding an example. Returns none if no theory fits
+// at all, as when the only example of a shift hides it behind another change.
+pub fn misreadings(
+  notebook: [Change],
+  new_changes: [Change],
+  examples: [Pair],
+  signs: [Pair],
+) -> List<Theory>? {
+  require new_changes.size is 1 | 2
+
+  shown = new_changes.flat_map(rule => rule.shifts).filter(shift => is_shown(shift, examples))
+  ways = with_detours(shown, notebook).flat_map(shifts => groupings(shifts))
+  var found = List<Theory>()
+  for groups in ways.filter(groups => groups.size <= new_changes.size) {
+    var search = Search { examples }
+    search.extend([], (examples + signs).map(pair => pair.word), notebook, groups)
+    found.extend(search.found)
+  }
+
+  if found.is_empty() { return none }
+  found.filter(theory => not signs.all(sign => sign.fits(theory)))
+}
+
+fn is_shown(shift: Shift, examples: [Pair]) -> Bool {
+  examples.any(pair => count_of(shift.from, pair.modern) < count_of(shift.from, pair.word))
+}
+
+// "n is lost at the end" can pass for "n becomes o at the end", if a later change takes that o.
+fn with_detours(shifts: [Shift], notebook: [Change]) -> List<List<Shift>> {
+  all_shifts = shifts + notebook.flat_map(rule => rule.shifts)
+  var ways: List<List<Shift>> = [[]]
+  for shift in shifts {
+    var routes: List<Shift> = [shift], done = 0
+    while done < routes.size {
+      target = routes[done].to
+      for other in all_shifts.filter(each => each.to == target and each.from != shift.from) {
+        routes.push_unique(Shift { from: shift.from, to: other.from })
+      }
+
+      done += 1
+    }
+
+    ways = ways.flat_map(way => routes.map(route => way + [route]))
+  }
+
+  ways
+}
+
+// Each way to make one change or two of the shifts, the earlier first.
+fn groupings(shifts: [Shift]) -> List<List<Change>> {
+  var found = List<List<Change>>()
+  for chosen in 1..2.pow(shifts.size) {
+    var first = Change { shifts: [] }, second = Change { shifts: [] }
+    for at, shift in shifts {
+      if (chosen >> at) % 2 == 1 { first.shifts.push(shift) } else { second.shifts.push(shift) }
+    }
+
+    for earlier in as_seen_or_wider(first) {
+      if second.shifts.is_empty() {
+        found.push([earlier])
+      } else {
+        for later in as_seen_or_wider(second) { found.push([earlier, later]) }
+      }
+    }
+  }
+
+  found
+}
+
+fn as_seen_or_wider(group: Change) -> List<Change> {
+  whole = rivals.with_whole_class_lost(group) else return [group]
+  if group.shifts.all(shift => whole.shifts.has(shift)) { [group, whole] } else { [group] }
+}
+
+// `tried` has how many notes and groups were left, and the words' forms, at each point so far.
+type Search {
+  examples: [Pair],
+  tried: Set<(Size, Size, List<Word>)> = Set(),
+  found: List<Theory> = [],
+}
+
+// Finishes a theory in every way, with the rest of the notes and of the groups. `forms` are the
+// examples and then the signs, as the theory has left them so far.
+fn Search.extend(edit self, theory: [Change], forms: [Word], notes: [Change], groups: [Change]) {
+  if not @tried.add((notes.size, groups.size, copy forms)) { return }
+  if notes.is_empty() and groups.is_empty() { return @found.push(copy theory) }
+
+  if notes.first() is some(note) {
+    later = (notes[1..] + groups).flat_map(rule => rule.shifts)
+    if @advance(forms, note, later) is some(next) {
+      @extend(theory + [note], next, notes[1..], groups)
+    }
+  }
+
+  group = groups.first() else return
+  later = (notes + groups[1..]).flat_map(each => each.shifts)
+  for rule in in_each_setting(group, forms) {
+    if @advance(forms, rule, later) is some(next) {
+      @extend(theory + [copy rule], next, notes, groups[1..])
+    }
+  }
+}
+
+// The group in every setting that has at most two conditions, as each of the catalogue's has. A
+// letter that's never beside the group's in these forms would make no difference, so it's left out.
+fn in_each_setting(group: Change, forms: [Word]) -> List<Change> {
+  (before, after) = (neighbors(group, forms, -1), neighbors(group, forms, 1))
+  rights = single_conditions(after)
+  single_conditions(before).flat_map(left => rights.map(right => Change { ..group, left, right }))
+    + either_of_two(before).map(left => Change { ..group, left })
+    + either_of_two(after).map(right => Change { ..group, right })
+}
+
+fn neighbors(group: Change, forms: [Word], offset: i8) -> Word {
+  sources = group.sources()
+  var found = Word()
+  for form in forms {
+    for at, letter in form {
+      if sources.has(letter) and form.get(at + offset) is some(near) { found.push_unique(near) }
+    }
+  }
+
+  found
+}
+
+fn single_conditions(letters: [u8]) -> List<Context> {
+  broad: List<Context> = [:anything, :edge, :vowel, :consonant]
+  broad + letters.map(letter => Context.one_of([letter]))
+}
+
+fn either_of_two(letters: [u8]) -> List<Context> {
+  var found = List<Context>()
+  for at, second in letters {
+    for first in letters[..at] { found.push(:one_of([first, second])) }
+  }
+
+  found
+}
+
+// The forms after one more change, or none if the later shifts couldn't then put an example right.
+fn Search.advance(self, forms: [Word], rule: Change, later: [Shift]) -> List<Word>? {
+  var next = List<Word>()
+  for at, form in forms {
+    after = rule.apply(form)
+    if @examples.get(at) is some(pair) and not can_become(after, pair.modern, later) { return none }
+    next.push(after)
+  }
+
+  next
+}
+
+// Some shift has to take each letter that the form has too many of, and make each that it lacks.
+fn can_become(form: [u8], modern: [u8], shifts: [Shift]) -> Bool {
+  if form == modern { return true }
+  not shifts.is_empty()
+    and form.all(letter => {
+      count_of(letter, form) <= count_of(letter, modern) or shifts.any(each => each.from == letter)
+    })
+    and modern.all(letter => {
+      count_of(letter, modern) <= count_of(letter, form) or shifts.any(each => each.to == letter)
+    })
+}
+
+fn count_of(letter: u8, word: [u8]) -> Size { word.count(each => each == letter) }
