@@ -146,7 +146,7 @@ fn Dig.misfit(self, entry: Entry, aim: Brief) -> Int {
 }
 
 fn Dig.take_sign(edit self, aim: Brief, depth: Size) -> Word? {
-  fitting = positions(@unused, entry => @is_ready(entry, depth) and @exercises(entry, aim.lesson))
+  fitting = positions(@unused, entry => @exercises(entry, aim.lesson) and @is_ready(entry, depth))
   best = try fitting.min_by(at => @misfit(@unused[at], aim))
   @unused.remove(best).word
 }

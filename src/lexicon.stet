@@ -87,4 +87,12 @@ fn can_follow(first: u8, second: u8, is_last: Bool) -> Bool {
   second is not 'h' | 'l' | 'r' | 'w' | 'y'
 }
 
-fn is_rude(word: [u8]) -> Bool { rude_pieces.any(piece => word.contains(piece)) }
+// Every stage of every word comes through here, so the pieces are looked up by their first letter.
+const rude_pieces_by_start: List<List<Text>> =
+  List.filled_by(256, start => rude_pieces.filter(piece => piece[0] == start))
+
+fn is_rude(word: [u8]) -> Bool {
+  any at in 0..word.size {
+    rude_pieces_by_start[word[at]].any(piece => word[at..].starts_with(piece))
+  }
+}

@@ -13,6 +13,10 @@ test "only s can come before another consonant at the start of a word" {
   expect not is_usable(each("rmes", "hkot", "rkoko", "lpibip", "ntali"))
 }
 
+test "a rude piece is found anywhere in a word" {
+  expect is_rude("{each("", "ka")}{each(rude_pieces)}{each("", "lo")}")
+}
+
 test "each entry has its own modern form, which the history gives it" (seed: u16) {
   changes: List<Change> = [becomes("e", "i"), lost("h")]
   var rng = random.new(seed)
