@@ -1,6 +1,7 @@
-// Runs the view with no terminal.
+// Runs the view with no terminal, and reads its screen.
 import extra/term_ui as ui
 import ./app { App }
+import ./change { Word, letters }
 import ./view
 
 pub data Player { state: App, session: ui.Session }
@@ -13,4 +14,31 @@ pub fn Player.new(take state: App, size: (Int, Int) = (80, 24)) -> Player {
 pub fn Player.press(edit self, keys: Str) -> Text {
   @session.send_keys(keys)
   @session.render((edit provider) => with ui.View = edit provider { view.show(edit @state) }).text()
+}
+
+// The lines inside the panels, without the picture, the borders or a scroll bar.
+pub fn panel_lines(screen: Str) -> List<Text> {
+  screen.lines().filter_map(line => {
+    inside = try line.split_text("│").get(1)
+    Text() + inside.replace("┃", "").trim()
+  })
+}
+
+// Each "old → modern" on the screen, apart from the sign's.
+pub fn read_pairs(screen: Str) -> List<(Word, Word)> {
+  var pairs = List<(Word, Word)>()
+  for line in panel_lines(screen).filter(line => not line.contains("║")) {
+    words = line.words().list()
+    for at, word in words {
+      if word == "→" { pairs.push((letters(words[at - 1]), letters(words[at + 1]))) }
+    }
+  }
+
+  pairs
+}
+
+pub fn Player.look(edit self, keys: Str) -> Text {
+  screen = @press(keys)
+  expect not screen.contains("…")  // Nothing is cut off.
+  screen
 }

@@ -4,15 +4,7 @@ import ./app { App }
 import ./change { Change, Context, Shift, Word, letters, spell }
 import ./excavate { excavate }
 import ./model
-import ./player { Player }
-
-// The lines inside the panels, without the picture, the borders or a scroll bar.
-fn panel_lines(screen: Str) -> List<Text> {
-  screen.lines().filter_map(line => {
-    inside = try line.split_text("│").get(1)
-    Text() + inside.replace("┃", "").trim()
-  })
-}
+import ./player { Player, panel_lines, read_pairs }
 
 fn single_letters(words: [Str]) -> Word {
   words.filter(word => word.size == 1).map(word => word[0])
@@ -45,25 +37,6 @@ fn read_change(sentence: Str) -> Change? {
 // The notebook's sentences are numbered.
 fn read_notebook(screen: Str) -> List<Change> {
   panel_lines(screen).filter_map(line => read_change(try line.cut_text(". ").1))
-}
-
-// Each "old → modern" on the screen, apart from the sign's.
-fn read_pairs(screen: Str) -> List<(Word, Word)> {
-  var pairs = List<(Word, Word)>()
-  for line in panel_lines(screen).filter(line => not line.contains("║")) {
-    words = line.words().list()
-    for at, word in words {
-      if word == "→" { pairs.push((letters(words[at - 1]), letters(words[at + 1]))) }
-    }
-  }
-
-  pairs
-}
-
-fn Player.look(edit self, keys: Str) -> Text {
-  screen = @press(keys)
-  expect not screen.contains("…")  // Nothing is cut off.
-  screen
 }
 
 // Claims the house by following its second hint. Returns every pair that was seen on the way.

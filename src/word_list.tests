@@ -1,0 +1,57 @@
+import ./change { Word }
+import ./excavate { excavate }
+import ./model
+import ./player { Player, read_pairs }
+
+const up = "\x1b[A"
+const down = "\x1b[B"
+
+// Presses the key until the list stops moving, and returns each pair that was in view on the way.
+fn Player.scroll(edit self, key: Str) -> Set<(Word, Word)> {
+  var seen = Set<(Word, Word)>(), screen = @look("")
+  loop {
+    seen.extend(read_pairs(screen))
+    next = @look(key)
+    if next == screen { return seen }
+    screen = next
+  }
+}
+
+fn examples_above_water(game: Game) -> Set<(Word, Word)> {
+  words = game.village.streets[..game.depth + 1].flat_map(street => street.examples)
+  Set.of(words.map(word => (word, model.evolve(game.village.history, word))))
+}
+
+test "the arrows reach every example above water and no other, on each street of a whole game" {
+  set_time_limit(120s)
+  number = each(1..=4)
+  made = excavate(number)
+  var player = Player(App.new(number, made), each((80, 24), (68, 23), (88, 42)))
+  for street in made.streets {
+    // A new street's own examples come first, wherever the last street's list was left.
+    in_view = read_pairs(player.look("\r")).map(pair => pair.0)
+    expect street.examples.all(word => in_view.has(word))
+
+    _ = player.look("\r")
+    expected = examples_above_water(player.state.game)
+    expect player.scroll(down) == expected
+    expect player.scroll(up) == expected
+    expect player.scroll(down) == expected
+    for at, sign in street.signs {
+      if at > 0 { _ = player.look("\r") }
+      _ = player.look("{spell(model.evolve(made.history, sign))}\r")
+    }
+  }
+}
+
+test "at 80 by 24, the first street's examples can be reached from the last, after any other key" {
+  var player = Player(App.new(1, excavate(1), 5))
+  first = player.state.game.village.streets[0].examples[0]
+  expect not read_pairs(player.look("\r")).any(pair => pair.0 == first)
+
+  for keys in each("", "\t,\t", "\x1b,n", "\x1b,\x1b", "\x1b[C", "ab").split(',') {
+    _ = player.look(keys)
+  }
+
+  expect player.scroll(down) == examples_above_water(player.state.game)
+}
