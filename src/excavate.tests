@@ -13,9 +13,7 @@ fn expect_good_puzzle(made: Village) {
     known_before = seen.size
     for example in street.examples {
       for turn in model.used(rules, example) {
-        if model.evolve_skipping(rules, turn, example) != model.evolve(rules, example) {
-          seen.add(turn)
-        }
+        if model.shows(rules, example, turn) { seen.add(turn) }
       }
     }
 

@@ -60,3 +60,8 @@ pub fn longest_chain(rules: [Change], word: [u8]) -> Int {
 
   lengths.max() else 0
 }
+
+// Whether the word would end differently without the change at this turn.
+pub fn shows(rules: [Change], word: [u8], turn: Size) -> Bool {
+  evolve_skipping(rules, turn, word) != evolve(rules, word)
+}

@@ -2,6 +2,9 @@
 import extra/term_ui as ui
 import ./app { App }
 import ./change { Word, letters }
+import ./game { Game }
+import ./model
+import ./sign_panel
 import ./view
 
 pub data Player { state: App, session: ui.Session }
@@ -26,12 +29,14 @@ pub fn panel_lines(screen: Str) -> List<Text> {
 
 // Each "old → modern" on the screen, apart from the sign's.
 pub fn read_pairs(screen: Str) -> List<(Word, Word)> {
+  panel_lines(screen).filter(line => not line.contains("║")).flat_map(line => pairs_in(line))
+}
+
+pub fn pairs_in(text: Str) -> List<(Word, Word)> {
   var pairs = List<(Word, Word)>()
-  for line in panel_lines(screen).filter(line => not line.contains("║")) {
-    words = line.words().list()
-    for at, word in words {
-      if word == "→" { pairs.push((letters(words[at - 1]), letters(words[at + 1]))) }
-    }
+  words = text.words().list()
+  for at, word in words {
+    if word == "→" { pairs.push((letters(words[at - 1]), letters(words[at + 1]))) }
   }
 
   pairs
@@ -41,4 +46,16 @@ pub fn Player.look(edit self, keys: Str) -> Text {
   screen = @press(keys)
   expect not screen.contains("…")  // Nothing is cut off.
   screen
+}
+
+// What's written under the sign, with its lines joined.
+pub fn read_message(screen: Str) -> Text {
+  lines = panel_lines(screen)[3..sign_panel.height - 2]
+  lines.filter(line => not line.is_empty()).join(" ")
+}
+
+// The examples of the player's street and the higher ones, with the model's modern forms.
+pub fn examples_above_water(game: Game) -> Set<(Word, Word)> {
+  words = game.village.streets[..game.depth + 1].flat_map(street => street.examples)
+  Set.of(words.map(word => (word, model.evolve(game.village.history, word))))
 }

@@ -1,7 +1,7 @@
 import ./change { Word }
 import ./excavate { excavate }
 import ./model
-import ./player { Player, read_pairs }
+import ./player { Player, examples_above_water, read_pairs }
 
 const up = "\x1b[A"
 const down = "\x1b[B"
@@ -15,11 +15,6 @@ fn Player.scroll(edit self, key: Str) -> Set<(Word, Word)> {
     if next == screen { return seen }
     screen = next
   }
-}
-
-fn examples_above_water(game: Game) -> Set<(Word, Word)> {
-  words = game.village.streets[..game.depth + 1].flat_map(street => street.examples)
-  Set.of(words.map(word => (word, model.evolve(game.village.history, word))))
 }
 
 test "the arrows reach every example above water and no other, on each street of a whole game" {
