@@ -29,8 +29,9 @@
 - A name is at most nine letters. Capitals count as small letters, and other characters are ignored.
 - Wrong names cost nothing but the final count of names found at the first call with no hint. That
   count covers only the houses claimed in this run.
-- A wrong name stays to be corrected. If a likely wrong theory explains it, the game points to an
-  example that refutes that theory. Otherwise it says how much of the start was right.
+- A wrong name stays to be corrected. If likely wrong theories explain it, the game points to the
+  example that refutes the most of them, counting the broadest first. Otherwise it says how much of
+  the start was right.
 - After a wrong name, `?` brings back the last hint before it gives the next.
 - Under 80 columns the picture is left out. From 32 rows, the notebook is always in view.
 - Ctrl-C leaves without asking, and exits with 130.

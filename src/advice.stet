@@ -22,18 +22,34 @@ pub fn review(game: Game, name: [u8]) -> Review {
   sign = game.sign()
   if name == sign { return :old_name }
 
-  village = game.village
-  examples = examples_of(game.uncovered())
-  known = shown_turns(game, game.uncovered()).map(turn => village.history[turn])
-  for rival in rivals.of(known) {
-    if rival.predicts(sign, name)
-        and examples.first_where(word => not rival.predicts(word, village.modern(word)))
-          is some(example) {
-      return :refuted(rival.mistake, example)
-    }
+  // Several theories can give one name, so the best example is the one that the fewest explain.
+  found = objections(game, name)
+  if found.min_by(each => each.explained_by) is some(best) {
+    return :refuted(best.mistake, best.example)
   }
 
-  :right_start(shared_start(name, village.modern(sign)))
+  :right_start(shared_start(name, game.village.modern(sign)))
+}
+
+// An example that refutes a rival which gives the wrong name. `explained_by` counts the first
+// guesses, and then the rivals, that give the name and that the example doesn't refute.
+data Objection { example: Word, mistake: Mistake, explained_by: (Size, Size) }
+
+fn objections(game: Game, name: [u8]) -> List<Objection> {
+  sign = game.sign()
+  known = shown_turns(game, game.uncovered()).map(turn => game.village.history[turn])
+  likely = rivals.of(known).filter(rival => rival.predicts(sign, name))
+  guesses = rivals.first_guesses(known).filter(guess => history.modern(guess, sign) == name)
+  examples_of(game.uncovered()).filter_map(example => {
+    modern = game.village.modern(example)
+    refuted = try likely.first_where(rival => not rival.predicts(example, modern))
+    explained_by = (
+      guesses.count(guess => history.modern(guess, example) == modern),
+      likely.count(rival => rival.predicts(example, modern)),
+    )
+
+    Objection { example, mistake: refuted.mistake, explained_by }
+  })
 }
 
 // For each change that the sign needs, the simplest example that shows it.

@@ -1,9 +1,17 @@
-import ./change { letters }
-import ./fixtures { game_at }
+import ./change { becomes, letters }
+import ./fixtures { game_at, street_of }
+import ./village { Village }
 
 test "a name that follows from a wrong theory gets the example that refutes it" {
   expect review(game_at("kika"), "cica") == :refuted(:wrong_setting, letters("kano"))
   expect review(game_at("kema"), "kima") == :refuted(:wrong_order, letters("kesu"))
+}
+
+test "an example that another theory behind the name would explain is passed over" {
+  changes = [becomes("p", "f", left: :edge), becomes("f", "v", :vowel, :vowel)]
+  street = street_of(["pikab", "wafoko", "fano"], ["fabofe"])
+  game = Game.new(Village.of(changes, [street]) else panic("it's fair"))
+  expect review(game, "vabove") == :refuted(:wrong_setting, letters("fano"))
 }
 
 test "the sign's own spelling is recognized" { expect review(game_at("maki"), "maki") == :old_name }

@@ -11,6 +11,8 @@ pub data Rival { mistake: Mistake, changes: List<Change> }
 
 const alphabet = "abcdefghijklmnopqrstuvwxyz"
 
+pub const broad: List<Context> = [:anything, :edge, :vowel, :consonant]
+
 pub fn Rival.predicts(self, word: [u8], modern: [u8]) -> Bool {
   history.modern(@changes, word) == modern
 }
@@ -46,6 +48,22 @@ pub fn of(truth: [Change]) -> List<Rival> {
   found
 }
 
+// The guesses that come most easily: one change is left out, or is put anywhere in the order, in
+// its own setting or in one that names no letter.
+pub fn first_guesses(truth: [Change]) -> List<List<Change>> {
+  var found = List<List<Change>>()
+  for turn, rule in truth {
+    found.push(history.without(truth, turn))
+    guesses = broad.flat_map(left => broad.map(right => Change { ..rule, left, right }))
+    for guess in guesses + [copy rule] {
+      reworded = replacing(truth, turn, guess, :wrong_setting).changes
+      for to in 0..truth.size { found.push(history.moved(reworded, turn, to)) }
+    }
+  }
+
+  found
+}
+
 fn replacing(truth: [Change], turn: Size, other: Change, mistake: Mistake) -> Rival {
   var changes = copy truth
   changes[turn] = other
@@ -57,7 +75,6 @@ fn with_a_letter_missed(rule: Change) -> List<Change> {
 }
 
 fn in_other_settings(rule: Change) -> List<Change> {
-  broad: List<Context> = [:anything, :edge, :vowel, :consonant]
   var others = List<Change>()
   for context in broad {
     others.push(Change { ..rule, left: context })

@@ -1,5 +1,5 @@
 // Checks what's written under the signs of whole villages against the plain model.
-import ./change { Word }
+import ./change { Change, Context, Word }
 import ./excavate { excavate }
 import ./model
 import ./player { Player, examples_above_water, pairs_in, read_message }
@@ -45,4 +45,55 @@ test "the last hint and the claimed house both give each stage of the name, in o
     game = player.state.game
     expect welcomed == "{line} {story.places[game.depth].homes[game.house].welcome}"
   })
+}
+
+// The changes that the examples above water go through, in order.
+fn changes_in_view(game: Game) -> List<Change> {
+  rules = game.village.history
+  turns = examples_above_water(game).keys().flat_map(example => model.used(rules, example.0))
+  Set.of(turns).keys().sorted().map(turn => rules[turn])
+}
+
+// One change is left out, or is put anywhere in the order, in its own setting or a broad one.
+fn slips(rules: [Change]) -> List<List<Change>> {
+  broad: List<Context> = [:anything, :edge, :vowel, :consonant]
+  var found = List<List<Change>>()
+  for turn, rule in rules {
+    others = rules[..turn] + rules[turn + 1..]
+    found.push(copy others)
+    reworded = broad.flat_map(left => broad.map(right => Change { ..rule, left, right }))
+    for guess in reworded + [copy rule] {
+      for place in 0..=others.size { found.push(others[..place] + [copy guess] + others[place..]) }
+    }
+  }
+
+  found
+}
+
+// Calls out a wrong name and rubs it out again. Returns the reason that the game gave.
+fn Player.call_wrongly(edit self, name: [u8]) -> Text {
+  message = read_message(@look("{spell(name)}\r"))
+  _ = @look("\x7f".repeat(name.size))
+  message.strip_prefix("Nobody answers to {spell(name)}. ") else panic("it said {message}")
+}
+
+// The game once answered vabove, in village 21, with an example that its theory explained.
+test "a wrong name gets an example that refutes every slip that gives it, if there's one" {
+  set_time_limit(300s)
+  var pointed = 0
+  at_each_house(each(1, 2, 3, 4, 5, 6, 7, 8, 21), (edit player, sign) => {
+    rules = changes_in_view(player.state.game)
+    examples = examples_above_water(player.state.game)
+    for name, behind in slips(rules).group_by(slip => model.evolve(slip, sign)) {
+      if name == model.evolve(rules, sign) { continue }
+      [example] = pairs_in(player.call_wrongly(name)) else continue
+      decisive =
+        examples.keys().filter(pair => { behind.all(slip => model.evolve(slip, pair.0) != pair.1) })
+
+      expect examples.has(example) and (decisive.has(example) or decisive.is_empty())
+      pointed += 1
+    }
+  })
+
+  expect pointed >= 40
 }

@@ -140,8 +140,7 @@ fn neighbors(group: Change, forms: [Word], offset: i8) -> Word {
 }
 
 fn single_conditions(letters: [u8]) -> List<Context> {
-  broad: List<Context> = [:anything, :edge, :vowel, :consonant]
-  broad + letters.map(letter => Context.one_of([letter]))
+  rivals.broad + letters.map(letter => Context.one_of([letter]))
 }
 
 fn either_of_two(letters: [u8]) -> List<Context> {
