@@ -4,7 +4,7 @@
 import ./change { Change, Context, Shift, is_vowel }
 import ./history
 
-pub type Mistake = wrong_order | missed_change | wrong_setting
+pub type Mistake = wrong_order | missed_change | wrong_setting | lost_too_much
 
 // A history that differs from the true one in one way.
 pub data Rival { mistake: Mistake, changes: List<Change> }
@@ -17,7 +17,7 @@ pub fn Rival.predicts(self, word: [u8], modern: [u8]) -> Bool {
   history.modern(@changes, word) == modern
 }
 
-// The rivals are in the order of Mistake's cases, and simpler ones come first within each.
+// Wrong orders come first, then changes that are left out, and then those that are misread.
 pub fn of(truth: [Change]) -> List<Rival> {
   var found = List<Rival>()
   for from in 0..truth.size {
@@ -36,12 +36,13 @@ pub fn of(truth: [Change]) -> List<Rival> {
   }
 
   for turn, each in truth {
-    for other in in_other_settings(each) {
-      found.push(replacing(truth, turn, other, :wrong_setting))
-    }
+    // To give a setting to a change that happens everywhere is to miss some of its work.
+    is_everywhere = each.left is :anything and each.right is :anything
+    mistake: Mistake = if is_everywhere { :missed_change } else { :wrong_setting }
+    for other in in_other_settings(each) { found.push(replacing(truth, turn, other, mistake)) }
 
     if with_whole_class_lost(each) is some(other) {
-      found.push(replacing(truth, turn, other, :wrong_setting))
+      found.push(replacing(truth, turn, other, :lost_too_much))
     }
   }
 

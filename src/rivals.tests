@@ -17,7 +17,8 @@ test "the likely wrong readings each have a rival" {
   expect mistake_behind("kika", "cica") == :wrong_setting
   expect mistake_behind("kiki", "ciki") == :wrong_setting
   expect mistake_behind("kikaku", "cicaku") == :wrong_setting
-  expect mistake_behind("kima", "cim") == :wrong_setting
+  expect mistake_behind("kima", "cim") == :lost_too_much
+  expect mistake_behind("tele", "tile") == :missed_change
 }
 
 test "a wild guess has none" { expect mistake_behind("kema", "zebra") is none }

@@ -80,6 +80,7 @@ table nudge(mistake: Mistake) -> Str {
   :wrong_order   => "The order of the changes matters."
   :missed_change => "Something that changed is still as it was."
   :wrong_setting => "A change depends on where its letter stands."
+  :lost_too_much => "Only certain letters are lost."
 }
 
 fn explain(game: Game, miss: Miss) {

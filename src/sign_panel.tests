@@ -1,8 +1,10 @@
 // Checks what's written under the signs of whole villages against the plain model.
-import ./change { Change, Context, Word }
+import ./change { Change, Context, Word, lost }
 import ./excavate { excavate }
 import ./model
 import ./player { Player, examples_above_water, pairs_in, read_message }
+import ./solver
+import ./lexicon
 
 // Calls `check` at each of the village's houses, with a player who has just walked up to it.
 fn at_each_house(number: Int, check: fn(edit Player, Word)) {
@@ -96,4 +98,87 @@ test "a wrong name gets an example that refutes every slip that gives it, if the
   })
 
   expect pointed >= 40
+}
+
+// What slips would give, the old name, and names that go astray or stop at either end.
+fn wrong_names(rules: [Change], sign: [u8]) -> List<Word> {
+  right = model.evolve(rules, sign)
+  var names = Set.of(slips(rules).map(slip => model.evolve(slip, sign)))
+  names.extend([copy sign, right + ['q']])
+  for at in [0, 1, right.size - 1] { names.extend([right[..at] + ['q'], copy right[..at]]) }
+  names.keys().filter(name => name != right and 1 <= name.size <= lexicon.max_word_size)
+}
+
+fn has_setting(rule: Change) -> Bool { rule.left is not :anything or rule.right is not :anything }
+
+// The forms that the change at this turn could have left, if the sign was then to end as `name`.
+fn forms_behind(rules: [Change], turn: Size, sign: [u8], name: [u8]) -> List<Word> {
+  forms = solver.outcomes(rules[turn].shifts, model.evolve(rules[..turn], sign))
+  forms.filter(form => model.evolve(rules[turn + 1..], form) == name)
+}
+
+// Whether the theory gives the sign this name, and gets the example wrong.
+fn is_refuted_reading(
+  theory: [Change],
+  rules: [Change],
+  sign: [u8],
+  name: [u8],
+  example: [u8],
+) -> Bool {
+  model.evolve(theory, sign) == name
+    and model.evolve(theory, example) != model.evolve(rules, example)
+}
+
+// Whether the name could have come about as the game says, in a way that the example bears on.
+fn is_fair_comment(comment: Str, rules: [Change], sign: [u8], name: [u8], example: [u8]) -> Bool {
+  any turn in 0..rules.size {
+    rule = rules[turn]
+    others = rules[..turn] + rules[turn + 1..]
+    sources = rule.shifts.map(shift => shift.from)
+    left_alone = model.evolve(rules[..turn + 1], sign).count(letter => sources.has(letter))
+    forms = forms_behind(rules, turn, sign, name)
+    match comment {
+      "The order of the changes matters." => any place in 0..rules.size {
+        reordered = others[..place] + [copy rule] + others[place..]
+        is_refuted_reading(reordered, rules, sign, name, example)
+      }
+      "Something that changed is still as it was." => forms.any(
+        form => form.count(letter => sources.has(letter)) > left_alone
+      ) and model.shows(rules, example, turn)
+      "A change depends on where its letter stands." => has_setting(rule)
+        and not forms.is_empty()
+        and model.evolve(rules[..turn], example).any(letter => sources.has(letter))
+      "Only certain letters are lost." => {
+        class = if "aeiou".has(sources[0]) { "aeiou" } else { "bcdfghjklmnpqrstvwxyz" }
+        greedy = rules[..turn] + [lost(class, rule.left, rule.right)] + rules[turn + 1..]
+        rule.shifts[0].to is none and is_refuted_reading(greedy, rules, sign, name, example)
+      }
+      else => false
+    }
+  }
+}
+
+// The game once blamed a setting in village 3, where u becomes i everywhere, and in village 2 for a
+// name that had lost a letter which no change takes.
+test "all that the game says about a wrong name is true" {
+  set_time_limit(300s)
+  at_each_house(each(1..=12), (edit player, sign) => {
+    rules = changes_in_view(player.state.game)
+    right = model.evolve(rules, sign)
+    for name in wrong_names(rules, sign) {
+      reason = player.call_wrongly(name)
+      expect reason.starts_with("That's the old name.") == (name == sign)
+      if reason.cut_text(" Look again at ") is (comment, some(rest)) {
+        [example] = pairs_in(rest) else panic("it said {reason}")
+        expect examples_above_water(player.state.game).has(example)
+        expect is_fair_comment(comment, rules, sign, name, example.0)
+      } else if name[0] != right[0] and name != sign {
+        expect reason == "Even the first letter is different."
+      } else if name != sign {
+        var start = copy right
+        while not name.starts_with(start) { _ = start.pop() }
+        expect reason == "Someone stirs. It does begin with {spell(start)}."
+      }
+    }
+  })
 }

@@ -171,7 +171,7 @@ fn could_fit(notebook: [Change], effects: [Effect], pair: Pair) -> Bool {
 }
 
 // The word with the effect applied to each choice of its letters.
-fn outcomes(effect: Effect, word: [u8]) -> List<Word> {
+pub fn outcomes(effect: Effect, word: [u8]) -> List<Word> {
   var forms: List<Word> = [[]]
   for letter in word {
     kept = forms.map(form => form + [letter])
