@@ -9,24 +9,48 @@ pub type Hint = unasked | examples | changes | answer
 pub data House { is_claimed: Bool = false, misses: Size = 0, hint: Hint = :unasked }
 
 // `houses` are those of the street at `depth`, and `house` is the one that the player stands at.
-// `passed` has the houses that the player claimed on higher streets.
+// `passed` has the houses that the player claimed on higher streets, from `first_depth` down.
 pub type Game {
   pub readonly village: Village,
   pub readonly depth: Size,
   pub readonly houses: List<House>,
   pub readonly house: Size = 0,
-  passed: List<House> = [],
+  pub readonly first_depth: Size,
+  pub readonly passed: List<House> = [],
 }
-  claim @depth < @village.streets.size
+  claim @first_depth <= @depth < @village.streets.size
   claim @houses.size == @village.streets[@depth].signs.size and @house < @houses.size
+
+  // No house was left behind on the way down.
+  claim @passed.size == @village.streets[@first_depth..@depth].sum(street => street.signs.size)
+  claim every each in @passed { each.is_claimed }
+
+  claim every method { keeps_progress(old self, self) }
+
+// A claimed house is never touched again, and the water falls only from a street that's all home.
+pub spec fn keeps_progress(before: Game, after: Game) -> Bool {
+  identical(after.village, before.village)
+    and after.first_depth == before.first_depth
+    and if after.depth == before.depth {
+      after.passed == before.passed
+        and after.houses.size == before.houses.size
+        and every at, each in before.houses {
+          if each.is_claimed { after.houses[at] == each }
+        }
+    } else {
+      after.depth == before.depth + 1
+        and (every each in before.houses { each.is_claimed })
+        and after.passed == before.passed + before.houses
+    }
+}
 
 // A player who's coming back can start at a lower street.
 pub fn Game.new(take village: Village, depth: Size = 0) -> Game {
   require depth < village.streets.size
   claim identical(result.village, old village) and result.depth == depth
-  claim every each in result.houses { not each.is_claimed }
+  claim result.passed.is_empty() and every each in result.houses { not each.is_claimed }
 
-  Game { houses: empty_houses(village.streets[depth]), village, depth }
+  Game { houses: empty_houses(village.streets[depth]), village, depth, first_depth: depth }
 }
 
 fn empty_houses(street: Street) -> List<House> { List.filled(street.signs.size, House {}) }
@@ -108,6 +132,11 @@ pub fn Game.ask_for_hint(edit self) {
 pub data Tally { claimed: Size, unaided: Size }
 
 pub fn Game.tally(self) -> Tally {
+  // It counts every house of the streets that were played through.
+  claim result.claimed
+    == @village.streets[@first_depth..@depth].sum(street => street.signs.size)
+      + @houses.count(each => each.is_claimed)
+
   claimed = (@passed + @houses).filter(each => each.is_claimed)
   Tally {
     claimed: claimed.size,

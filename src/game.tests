@@ -45,3 +45,10 @@ test "a miss or a hint keeps a house out of the unaided count, but only before i
   expect game.descend() and game.call("tipo")
   expect game.tally() == Tally { claimed: 4, unaided: 2 }
 }
+
+test "a player who comes back lower down is credited only with the houses claimed since" {
+  var game = Game.new(hamlet(), 1)
+  expect game.tally() == Tally { claimed: 0, unaided: 0 }
+  game.call_all(["tipo", "cima"])
+  expect game.is_finished() and game.tally() == Tally { claimed: 2, unaided: 2 }
+}
