@@ -2,7 +2,7 @@
 import ./advice { Review }
 import ./change { Word }
 import ./excavate { Number, excavate }
-import ./game { Game }
+import ./game { Game, keeps_progress, right_name }
 import ./lexicon
 import ./picture { Weather }
 import ./village { Village }
@@ -12,17 +12,26 @@ pub type Scene = opening | arrival | house | closing
 // A wrong name that was just called out at this house.
 pub data Miss { name: Word, review: Review }
 
-pub data App {
-  number: Number,
-  scene: Scene = :opening,
-  game: Game,
-  typed: Word = [],
-  miss: Miss? = none,
+// The view can change the player's progress only by these methods, so it can't go round the claims.
+pub type App {
+  pub readonly number: Number,
+  pub readonly scene: Scene = :opening,
+  pub readonly game: Game,
+  pub readonly typed: Word = [],
+  pub readonly miss: Miss? = none,
   // Which is in front, on a screen that has no room for both the notebook and the words.
-  shows_notebook: Bool = false,
-  is_leaving: Bool = false,
-  weather: Weather = Weather {},
+  pub shows_notebook: Bool = false,
+  pub is_leaving: Bool = false,
+  pub readonly weather: Weather = Weather {},
 }
+  // The ending is the only way to another village, and it waits until everyone is home.
+  claim if @scene is :closing { @game.is_finished() }
+  claim every method {
+    old @scene is :closing or (@number == old @number and keeps_progress(old @game, @game))
+  }
+
+  // The game never says that nobody answers to the right name.
+  claim if @miss is some(miss) { miss.name != right_name(@game) }
 
 // The opening is only for a player who starts at the top.
 pub fn App.new(number: Number, take village: Village, depth: Size = 0) -> App {
@@ -69,8 +78,8 @@ pub fn App.ask_for_hint(edit self) {
 
 pub fn App.walk(edit self, steps: i8) {
   if @scene is not :house { return }
-  @game.walk(steps)
   @start_afresh()
+  @game.walk(steps)
 }
 
 // What Enter does.
@@ -84,6 +93,7 @@ pub fn App.proceed(edit self) {
 }
 
 fn App.leave_house(edit self) {
+  @start_afresh()
   if @game.is_finished() {
     @scene = :closing
   } else if @game.descend() {
@@ -91,8 +101,6 @@ fn App.leave_house(edit self) {
   } else {
     @game.walk_to_empty_house()
   }
-
-  @start_afresh()
 }
 
 // A wrong name stays where it is, to be corrected.

@@ -44,6 +44,11 @@ pub spec fn keeps_progress(before: Game, after: Game) -> Bool {
     }
 }
 
+// The modern form of the sign that the player stands at.
+pub spec fn right_name(game: Game) -> [u8] {
+  descendant(game.village.history, game.village.streets[game.depth].signs[game.house])
+}
+
 // A player who's coming back can start at a lower street.
 pub fn Game.new(take village: Village, depth: Size = 0) -> Game {
   require depth < village.streets.size
@@ -101,7 +106,7 @@ pub fn Game.walk_to_empty_house(edit self) {
 
 // Calls out a name at this house, and returns whether it's the right one.
 pub fn Game.call(edit self, name: [u8]) -> Bool {
-  claim result == (name == descendant(@village.history, @village.streets[@depth].signs[@house]))
+  claim result == (name == right_name(old self))
   claim identical(self, Game { ..old self, houses: @houses })
 
   // The right name claims this house and no other, and a wrong one takes nothing away.

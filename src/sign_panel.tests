@@ -10,7 +10,8 @@ import ./lexicon
 fn at_each_house(number: Int, check: fn(edit Player, Word)) {
   made = excavate(number)
   for depth, street in made.streets {
-    var player = Player(App { ..App.new(number, made, depth), scene: :house })
+    var player = Player(App.new(number, made, depth))
+    _ = player.look(if depth == 0 { "\r\r" } else { "\r" })
     for sign in street.signs {
       expect player.look("").contains("║  {spell(sign)}  ║")
       check(edit player, sign)

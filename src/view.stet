@@ -2,6 +2,7 @@
 import extra/term_ui as ui
 import extra/tui { Event }
 import ./app { App }
+import ./game { keeps_progress, right_name }
 import ./notebook
 import ./picture
 import ./sign_panel
@@ -121,6 +122,43 @@ fn passage(title: Str, paragraphs: [Str], height: ui.Length) {
 
 // Returns false for a key that's left to the widgets, such as Up and Down.
 fn handle(edit state: App, event: Event) -> Bool {
+  spec before = old state
+  spec is_enter = event is :key(:enter, _)
+  spec moves_away = is_enter and before.scene is :closing
+  spec calls_right_name = is_enter
+    and before.is_asking()
+    and before.typed == right_name(before.game)
+    and not before.typed.is_empty()
+
+  // No key takes a claim away, or lets the water fall from a street that has an empty house.
+  claim moves_away or keeps_progress(before.game, state.game)
+
+  // Enter on the modern name claims this house, and no other key or name claims any.
+  claim if calls_right_name { state.game.depth == before.game.depth }
+  claim if not moves_away {
+    every at, house in state.game.houses {
+      house.is_claimed
+        == (state.game.depth == before.game.depth
+          and (before.game.houses[at].is_claimed or (calls_right_name and at == before.game.house)))
+    }
+  }
+
+  // Enter goes on from a street that's all home, to the next one or to the ending.
+  claim if is_enter and before.scene is :house and before.game.is_street_home() {
+    state.scene is :closing or state.game.depth == before.game.depth + 1
+  }
+
+  // A house has no hint until the player asks for one there, and then gets one step at a time.
+  claim every at, house in state.game.houses {
+    if moves_away or state.game.depth != before.game.depth {
+      house.hint is :unasked
+    } else if event is :key(:char('?'), :plain) and at == before.game.house {
+      Int(house.hint) <= Int(before.game.houses[at].hint) + 1
+    } else {
+      house.hint == before.game.houses[at].hint
+    }
+  }
+
   match event {
     :key(:char('?'), :plain) => state.ask_for_hint()
     :key(:char(key), :plain) => state.type_key(key)
