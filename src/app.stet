@@ -1,9 +1,8 @@
 // The state of the interface, and what the player can do to it.
 import ./advice { Review }
-import ./change { Word }
+import ./change { Word, max_word_size }
 import ./excavate { Number, excavate }
 import ./game { Game, keeps_progress, right_name }
-import ./lexicon
 import ./picture { Weather }
 import ./village { Village }
 
@@ -58,11 +57,11 @@ pub fn App.tick(edit self) {
   @weather.tick(if @scene is :opening { 0 } else { @game.depth + 1 })
 }
 
-// Capitals count as small letters, and other keys do nothing. No modern form is longer than its
-// old one, so the limit never cuts an answer off.
+// Capitals count as small letters, and other keys do nothing. A village's names are all within the
+// limit, so it never cuts an answer off.
 pub fn App.type_key(edit self, key: Char) {
   letter = key.lower_ascii()
-  if @is_asking() and letter is 'a'..='z' and @typed.size < lexicon.max_word_size {
+  if @is_asking() and letter is 'a'..='z' and @typed.size < max_word_size {
     @typed.push(u8(Int(letter)))
   }
 }

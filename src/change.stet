@@ -3,6 +3,9 @@
 
 pub type Word = List<u8>
 
+// Short enough to fit on a sign.
+pub const max_word_size = 9
+
 // What has to be on one side of a letter for a change to reach it.
 pub type Context = anything | edge | vowel | consonant | one_of(Word)
 
@@ -68,7 +71,7 @@ pub spec fn changed(change: Change, word: [u8], count: Int) -> [u8] {
 pub fn Change.apply(self, word: [u8]) -> Word {
   claim result == changed(self, word, word.size)
 
-  // No word grows, so a sign's modern name always fits where it's typed.
+  // No word grows, so a modern form fits wherever its old one does.
   claim result.size <= word.size
 
   // A word that has none of the change's letters is left alone.

@@ -1,10 +1,7 @@
 // Coins words of the old language, from which a village's examples and signs are picked.
 import random { Rng }
-import ./change { Change, Word, is_vowel }
+import ./change { Change, Word, is_vowel, max_word_size }
 import ./history
-
-// Short enough to fit on a sign.
-pub const max_word_size = 9
 
 // A sound that's listed twice is twice as common.
 const onsets: List<Text> = [

@@ -1,10 +1,9 @@
 // Checks what's written under the signs of whole villages against the plain model.
-import ./change { Change, Context, Word, lost }
+import ./change { Change, Context, Word, lost, max_word_size }
 import ./excavate { excavate }
 import ./model
 import ./player { Player, examples_above_water, pairs_in, read_message }
 import ./solver
-import ./lexicon
 
 // Calls `check` at each of the village's houses, with a player who has just walked up to it.
 fn at_each_house(number: Int, check: fn(edit Player, Word)) {
@@ -107,7 +106,7 @@ fn wrong_names(rules: [Change], sign: [u8]) -> List<Word> {
   var names = Set.of(slips(rules).map(slip => model.evolve(slip, sign)))
   names.extend([copy sign, right + ['q']])
   for at in [0, 1, right.size - 1] { names.extend([right[..at] + ['q'], copy right[..at]]) }
-  names.keys().filter(name => name != right and 1 <= name.size <= lexicon.max_word_size)
+  names.keys().filter(name => name != right and 1 <= name.size <= max_word_size)
 }
 
 fn has_setting(rule: Change) -> Bool { rule.left is not :anything or rule.right is not :anything }

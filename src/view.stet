@@ -2,6 +2,7 @@
 import extra/term_ui as ui
 import extra/tui { Event }
 import ./app { App }
+import ./change { max_word_size }
 import ./game { keeps_progress, right_name }
 import ./notebook
 import ./picture
@@ -125,10 +126,8 @@ fn handle(edit state: App, event: Event) -> Bool {
   spec before = old state
   spec is_enter = event is :key(:enter, _)
   spec moves_away = is_enter and before.scene is :closing
-  spec calls_right_name = is_enter
-    and before.is_asking()
-    and before.typed == right_name(before.game)
-    and not before.typed.is_empty()
+  spec calls_right_name =
+    is_enter and before.is_asking() and before.typed == right_name(before.game)
 
   // No key takes a claim away, or lets the water fall from a street that has an empty house.
   claim moves_away or keeps_progress(before.game, state.game)
@@ -146,6 +145,11 @@ fn handle(edit state: App, event: Event) -> Bool {
   // Enter goes on from a street that's all home, to the next one or to the ending.
   claim if is_enter and before.scene is :house and before.game.is_street_home() {
     state.scene is :closing or state.game.depth == before.game.depth + 1
+  }
+
+  // A letter is added to the name, until that's as long as a name can be.
+  claim if event is :key(:char(key), :plain) and key is 'a'..='z' and before.is_asking() {
+    before.typed.size >= max_word_size or state.typed == before.typed + [u8(Int(key))]
   }
 
   // A house has no hint until the player asks for one there, and then gets one step at a time.
@@ -172,6 +176,23 @@ fn handle(edit state: App, event: Event) -> Bool {
   }
 
   true
+}
+
+// Nothing calls this. It's here to prove that any house can be claimed from the keyboard.
+pub fn typing_the_name_claims_the_house(take state: App) -> Bool {
+  require state.is_asking(), state.typed.is_empty()
+  claim result
+
+  spec game = state.game
+  name = state.game.village.modern(state.game.sign())
+  for at, letter in name {
+    invariant state.typed == name[..at] and state.is_asking() and identical(state.game, game)
+
+    _ = handle(edit state, :key(:char(Char(letter)), :plain))
+  }
+
+  _ = handle(edit state, :key(:enter, :plain))
+  state.game.here().is_claimed
 }
 
 fn key_help(state: App, is_tall: Bool) -> Text {

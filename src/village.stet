@@ -1,6 +1,6 @@
 // A puzzle: one history, and the streets that reveal it. Only old forms are stored, so the one way
 // to get a modern form is to pass a word through the history.
-import ./change { Change, Word }
+import ./change { Change, Word, max_word_size }
 import ./history { descendant, is_needed, is_shown, needs, shows }
 
 // An example is shown beside its modern form. A sign's modern form is for the player to find.
@@ -10,6 +10,7 @@ pub data Street { examples: List<Word>, signs: List<Word> }
 pub type Village { pub readonly history: List<Change>, pub readonly streets: List<Street> }
   claim is_inhabited(@streets)
   claim is_fair(@history, @streets)
+  claim is_answerable(@history, @streets)
 
 pub spec fn is_inhabited(streets: [Street]) -> Bool {
   streets.size > 0 and every street in streets { street.signs.size > 0 }
@@ -32,6 +33,24 @@ pub spec fn is_fair(history: [Change], streets: [Street]) -> Bool {
   }
 }
 
+pub spec fn is_typable(name: [u8]) -> Bool {
+  1 <= name.size <= max_word_size and every letter in name { 'a' <= letter <= 'z' }
+}
+
+// Each sign's modern name is one that the player can type.
+pub spec fn is_answerable(history: [Change], streets: [Street]) -> Bool {
+  every street in streets {
+    every sign in street.signs { is_typable(descendant(history, sign)) }
+  }
+}
+
+fn can_answer(changes: [Change], sign: [u8]) -> Bool {
+  claim result == is_typable(descendant(changes, sign))
+
+  name = history.modern(changes, sign)
+  1 <= name.size <= max_word_size and name.all(letter => letter is 'a'..='z')
+}
+
 fn teaches(history: [Change], streets: [Street], depth: Size, turn: Size) -> Bool {
   require depth < streets.size, turn < history.size
   claim result == is_taught(history, streets, depth, turn)
@@ -45,14 +64,19 @@ fn teaches(history: [Change], streets: [Street], depth: Size, turn: Size) -> Boo
   false
 }
 
-// Returns none if there's an empty street, or a sign that needs a change before it has been shown.
+// Returns none if there's an empty street, a sign that needs a change before it has been shown, or
+// one whose name can't be typed.
 pub fn Village.of(take history: List<Change>, take streets: List<Street>) -> Village? {
-  claim (result is not none) == (is_inhabited(old streets) and is_fair(old history, old streets))
+  claim (result is not none)
+    == (is_inhabited(old streets)
+      and is_fair(old history, old streets)
+      and is_answerable(old history, old streets))
   claim if result is some(made) { made.history == old history and made.streets == old streets }
 
   if streets.is_empty() or streets.any(street => street.signs.is_empty()) { return none }
   for depth, street in streets {
     for sign in street.signs {
+      if not can_answer(history, sign) { return none }
       for turn in 0..history.size {
         if needs(history, sign, turn) and not teaches(history, streets, depth, turn) { return none }
       }

@@ -27,3 +27,9 @@ test "a village has streets, and a street has signs" {
   expect Village.of(two_changes, []) is none
   expect Village.of(two_changes, [street_of(["kira"], [])]) is none
 }
+
+test "a sign's modern name has to be one to nine small letters" {
+  silent: List<Change> = [lost("h")]
+  expect Village.of(silent, [street_of(["aha"], [each("ha", "abcdefghij")])]) is not none
+  expect Village.of(silent, [street_of(["aha"], [each("h", "abcdefgijk", "Ma", "m-a")])]) is none
+}
