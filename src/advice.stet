@@ -1,7 +1,7 @@
 // What the game can tell a player, using only the examples that are above water.
 import ./change { Word }
-import ./game { Game }
-import ./history
+import ./game { Game, right_name }
+import ./history { is_needed, is_shown }
 import ./rivals { Mistake }
 import ./village { Street }
 
@@ -12,13 +12,32 @@ pub type Review =
   // No theory explains the name, but it has so many letters right at its start.
   | right_start(Size)
 
+spec fn is_example(streets: [Street], word: [u8]) -> Bool {
+  any street in streets {
+    any example in street.examples { example == word }
+  }
+}
+
 // The newest street's come first, since those are at the top of the screen.
 fn examples_of(streets: [Street]) -> List<Word> {
+  claim every word in result { is_example(streets, word) }
+
   streets.reversed().flat_map(street => street.examples)
 }
 
 // Says what's wrong with a name that isn't the sign's modern one.
 pub fn review(game: Game, name: [u8]) -> Review {
+  claim (result is :old_name) == (name == game.sign())
+  claim if result is :refuted(_, example) { is_example(game.uncovered(), example) }
+
+  // The start that's said to be right is right, and is all that's right.
+  claim if result is :right_start(size) {
+    size <= name.size
+      and size <= right_name(game).size
+      and name[..size] == right_name(game)[..size]
+      and (size == name.size or right_name(game).get(size) != name[size])
+  }
+
   sign = game.sign()
   if name == sign { return :old_name }
 
@@ -36,6 +55,8 @@ pub fn review(game: Game, name: [u8]) -> Review {
 data Objection { example: Word, mistake: Mistake, explained_by: (Size, Size) }
 
 fn objections(game: Game, name: [u8]) -> List<Objection> {
+  claim every each in result { is_example(game.uncovered(), each.example) }
+
   sign = game.sign()
   known = shown_turns(game, game.uncovered()).map(turn => game.village.history[turn])
   likely = rivals.of(known).filter(rival => rival.predicts(sign, name))
@@ -54,6 +75,13 @@ fn objections(game: Game, name: [u8]) -> List<Objection> {
 
 // For each change that the sign needs, the simplest example that shows it.
 pub fn clues(game: Game) -> List<Word> {
+  claim every clue in result { is_example(game.uncovered(), clue) }
+  claim every turn in 0..game.village.history.size {
+    if is_needed(game.village.history, game.sign(), turn) {
+      any clue in result { is_shown(game.village.history, clue, turn) }
+    }
+  }
+
   changes = game.village.history
   examples = examples_of(game.uncovered())
   var found = List<Word>()

@@ -48,9 +48,36 @@ pub fn shows(history: [Change], word: [u8], turn: Size) -> Bool {
 pub data Step { turn: Size, form: Word }
 
 pub fn steps(history: [Change], word: [u8]) -> List<Step> {
+  // There's one step for each change that the word needs, in order, and no other.
+  claim every step in result {
+    is_needed(history, word, step.turn) and step.form == descendant(history[..step.turn + 1], word)
+  }
+
+  claim every turn in 0..history.size {
+    if is_needed(history, word, turn) {
+      any step in result { step.turn == turn }
+    }
+  }
+
+  claim every at in 1..result.size { result[at - 1].turn < result[at].turn }
+
   var taken = List<Step>(), form = copy word
   for turn, each in history {
+    invariant form == descendant(history[..turn], word)
+    invariant every step in taken {
+      step.turn < turn
+        and is_needed(history, word, step.turn)
+        and step.form == descendant(history[..step.turn + 1], word)
+    }
+
+    invariant every done in 0..turn {
+      if is_needed(history, word, done) {
+        any step in taken { step.turn == done }
+      }
+    }
+
     next = each.apply(form)
+    prove next == descendant(history[..turn + 1], word)
     if next != form { taken.push(Step { turn, form: next }) }
     form = next
   }
