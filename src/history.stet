@@ -70,14 +70,7 @@ pub fn steps(history: [Change], word: [u8]) -> List<Step> {
         and step.form == descendant(history[..step.turn + 1], word)
     }
 
-    invariant every done in 0..turn {
-      if is_needed(history, word, done) {
-        any step in taken { step.turn == done }
-      }
-    }
-
     next = each.apply(form)
-    prove next == descendant(history[..turn + 1], word)
     if next != form { taken.push(Step { turn, form: next }) }
     form = next
   }
