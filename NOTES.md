@@ -23,7 +23,7 @@
 - One letter is one sound. The vowels are a, e, i, o and u, so w and y are consonants.
 - A change alters all of a word's letters at once, and doesn't act again on its own result.
 - No two of a village's changes act on the same letter, and no two of its words have the same modern
-  form. A sign's name always differs from its old form.
+  form. A sign's name always differs from its old form, by at most five changes.
 - Words that are hard to say or look rude in English are never picked.
 - `--street` counts the higher streets as claimed, and shows their examples and notes.
 - A name is at most nine letters. Capitals count as small letters, and other characters are ignored.

@@ -19,6 +19,9 @@ pub const max_examples = 10
 
 const min_examples = 5
 
+// The first hint takes a line for each of a sign's changes, and has room for no more than this.
+const max_sign_changes = 5
+
 // How many words to compare when choosing the one that refutes the most theories.
 const shortlist_size = 12
 
@@ -146,7 +149,12 @@ fn Dig.misfit(self, entry: Entry, aim: Brief) -> Int {
 }
 
 fn Dig.take_sign(edit self, aim: Brief, depth: Size) -> Word? {
-  fitting = positions(@unused, entry => @exercises(entry, aim.lesson) and @is_ready(entry, depth))
+  fitting = positions(@unused, entry => {
+    entry.turns.size <= max_sign_changes
+      and @exercises(entry, aim.lesson)
+      and @is_ready(entry, depth)
+  })
+
   best = try fitting.min_by(at => @misfit(@unused[at], aim))
   @unused.remove(best).word
 }

@@ -19,9 +19,10 @@ fn at_each_house(number: Int, check: fn(edit Player, Word)) {
   }
 }
 
+// Village 632 once had a sign with six changes, whose last example was cut off.
 test "the first hint counts the sign's changes, and has an example in view for each of them" {
   set_time_limit(120s)
-  at_each_house(each(1..=32), (edit player, sign) => {
+  at_each_house(each(List.filled_by(32, i => i + 1) + [632]), (edit player, sign) => {
     message = read_message(player.look("?"))
     rules = player.state.game.village.history
     turns = model.used(rules, sign)
