@@ -1,3 +1,5 @@
+import ./model
+
 fn after(change: Change, word: Str) -> Text { spell(change.apply(word)) }
 
 test "k softens before i, wherever that is in the word, and nowhere else" {
@@ -27,4 +29,16 @@ test "a change doesn't act on its own result" {
 test "a word without the letter is left alone" (word: List<u8>) {
   others = word.filter(letter => letter != 'k')
   expect becomes("k", "c").apply(others) == others
+}
+
+test "each kind of setting, on either side, treats every short word as the plain model does" {
+  sides: List<Context> = [:anything, :edge, :vowel, :consonant, one_of("ki")]
+  (left, right) = (each(sides), each(sides))
+  var words: List<Word> = [[]]
+  for _ in 0..4 {
+    words = words.flat_map(word => "aiky".bytes.map(letter => word + [letter]))
+    for rule in [becomes("ka", "ci", left, right), lost("ka", left, right)] {
+      expect words.all(word => rule.apply(word) == model.evolve([rule], word))
+    }
+  }
 }
