@@ -1,4 +1,4 @@
-import ./change { becomes, one_of }
+import ./change { becomes, one_of, spell }
 import ./model
 import ./solver
 
@@ -107,4 +107,10 @@ test "the first village opens with k softening before i" {
 test "a number always gives the same village, and another number another" {
   expect excavate(7).streets == excavate(7).streets and excavate(7).history == excavate(7).history
   expect excavate(7).streets != excavate(15).streets
+}
+
+// A player comes back by a village's number, so a change that fails this moves them to new houses.
+test "villages 1 and 7 keep their signs" {
+  expect excavate(1).streets[0].signs.map(sign => spell(sign)) == ["kiska", "kukisa", "kikaskib"]
+  expect excavate(7).streets[5].signs.map(sign => spell(sign)) == ["awehaus", "pawuda", "pawunde"]
 }
