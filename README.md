@@ -26,22 +26,39 @@ Use a window of at least 80 by 24. Nothing is saved, but on leaving, the game pr
 
 ## What's proved
 - The modern form of a word is what's left after the village's changes, in their one order. A change treats each letter by that letter and its two neighbors alone. It never lengthens a word, or alters one that has none of its letters.
-- Each change that the sign in front of you needs shows in an example on your street or a higher one. A village is checked for this whenever it's made, and that check is proved exact.
-- A house on your street is claimed by its modern name and by nothing else. No wrong name, hint or walk along the street takes a claim away.
-- You go down to the next street only when every house on yours is claimed, though `--street` can start you lower.
+- Each change that the sign in front of you needs shows in an example on your street or a higher one.
+- Typing a sign's modern name and pressing Enter claims that house. No other key or name claims any, and the modern name is never called wrong.
+- No key takes a claim away or alters a claimed house, on your street or one that you've passed, until Enter at the ending starts the next village. The final count has every house that you claimed.
+- You go down only when every house on your street is claimed, and then Enter takes you on. The ending waits for the last street. `--street` can start you lower.
+- A house's hint moves on only when you press `?` there, one step at a time.
+- The hints are made from exactly the changes that the sign needs, in order. The first hint's examples are above water, and one of them shows each of those changes.
+- When a wrong name is said to be the old one, or to begin rightly, that's so. An example that it's answered with is above water.
+
+The proofs about keys start at the function that's handed a key, and those about hints and wrong names end at the facts that are handed to the screen. Reading the terminal, the question on leaving, and all drawing and wording are only tested.
+
+## What's checked whenever a village is made
+A village that fails one of these checks is thrown away, and another is drawn.
+- No sign needs a change before an example shows it, and each name is one to nine small letters. This check is proved exact, and the proofs above rest on it.
+- The examples settle each sign. This check is only tested. It covers two kinds of theory, each of which has to contradict an example or give the right names anyway:
+  - Those that follow the notebook, and explain the letters that are newly seen to change by no more changes than the street brings. These may be grouped in any way, stand anywhere in the order, and have any setting of up to two conditions, such as "between vowels" or "before m or n" (src/theories.stet).
+  - Those that are wrong in one way about any change, even one in the notebook (src/rivals.stet).
+
+  A theory with more changes or a longer setting can still fit, and so can one that goes against the notebook and is wrong in two ways.
 
 ## What's only tested
 - That a change picks out the right neighbors, such as a vowel or the end of the word. The claims share that code, so it's compared with a plain model.
-- That a number yields a village at all, that each street adds a change, and that deep signs need chains of two and three changes.
-- That the examples are enough to deduce each sign. A theory that's wrong in one way (a change left out, misplaced in the order or given another setting, as src/rivals.stet lists) either contradicts an example or gives the right name anyway. Theories that are wrong in several ways aren't tried.
-- The screen and the keys, including that the examples are drawn, and that the hints and the notebook are true. The tests play whole villages by reading the screen.
+- That a number yields a village at all, that each street adds the changes that its story tells of, and that deep signs need chains of two and three changes.
+- That the examples settle each sign. For the first kind of theory, a separate solver is given only the notebook, the examples and the number of new changes, and has to find just the true names. For the second kind, the test uses the game's own list.
+- That words are easy to say, and have none of a list of rude pieces.
+- That the arrows reach every example above water, at 80 by 24 and two other sizes.
+- That the hints, the notebook and the reasons for a wrong name are true as they're drawn, and that the example for a wrong name refutes the simple theories behind it, if any one example does. These tests read the screens of whole villages.
 
-The tests cover villages 1 to 32 and a few others, and play the first eight.
+The tests make villages 1 to 32 and a few others. They read the first hint in all 32, and the other screens in the first four to twelve.
 
 ## The code
 | In src/ | What it has |
 |-|-|
 | change, history, wording | Sound changes, their order, and their English |
-| lineage, lexicon, rivals, excavate | Making a village from its number |
+| lineage, lexicon, rivals, theories, excavate | Making a village from its number |
 | village, game, advice | The fairness rule, the player's progress, and help |
 | app, view, sign_panel, word_list, notebook, picture, styles, story | The screen, the keys and the prose |
