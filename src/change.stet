@@ -84,3 +84,28 @@ pub fn Change.apply(self, word: [u8]) -> Word {
 
   after
 }
+
+// One thing that a change does. "b, d become p, t at the end" has a case for each of its letters,
+// and "e becomes i before m or n" has one for each neighbor that it names.
+pub data Case { letter: u8, previous: u8?, next: u8? }
+
+fn Context.named(self, neighbor: u8?) -> u8? {
+  if self is :one_of(_) { neighbor } else { none }
+}
+
+// The case of each letter that the change alters in this word.
+pub fn Change.cases(self, word: [u8]) -> List<Case> {
+  claim if result.is_empty() { changed(self, word, word.size) == word }
+
+  var found = List<Case>()
+  for at, letter in word {
+    invariant if found.is_empty() { changed(self, word, at) == word[..at] }
+
+    (previous, next) = (word.get(at - 1), word.get(at + 1))
+    if @fate(previous, letter, next) != letter {
+      found.push(Case { letter, previous: @left.named(previous), next: @right.named(next) })
+    }
+  }
+
+  found
+}

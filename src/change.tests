@@ -26,6 +26,16 @@ test "a change doesn't act on its own result" {
   expect after(becomes("a", "i", left: one_of("i")), "iaa") == "iia"
 }
 
+test "a case is an altered letter, with a neighbor only if the change names it" {
+  voicing = becomes("ptk", "bdg", :vowel, :vowel)
+  expect voicing.cases("kapatak").map(case => case.letter) == "pt".bytes
+  expect voicing.cases("apa") == voicing.cases("upi")
+
+  raising = becomes("e", "i", right: one_of("mn"))
+  expect raising.cases("kemel") == [Case { letter: 'e', previous: none, next: 'm' }]
+  expect lost("e", one_of("hk")).cases("keh") == [Case { letter: 'e', previous: 'k', next: none }]
+}
+
 test "a word without the letter is left alone" (word: List<u8>) {
   others = word.filter(letter => letter != 'k')
   expect becomes("k", "c").apply(others) == others

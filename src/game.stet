@@ -1,6 +1,6 @@
 // A player's progress through one village. This module knows nothing about the screen.
 import ./change { Word }
-import ./history { descendant, is_needed, is_shown }
+import ./history { cases, descendant, is_case_shown, is_needed, is_shown }
 import ./village { Street, Village }
 
 // How much help the player has asked for at a house.
@@ -70,6 +70,15 @@ pub fn Game.sign(self) -> Word {
     if is_needed(@village.history, result, turn) {
       any street in @uncovered() {
         any example in street.examples { is_shown(@village.history, example, turn) }
+      }
+    }
+  }
+
+  // So does each case of such a change.
+  claim every turn in 0..@village.history.size {
+    every case in cases(@village.history, result, turn) {
+      any street in @uncovered() {
+        any example in street.examples { is_case_shown(@village.history, example, turn, case) }
       }
     }
   }

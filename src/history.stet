@@ -1,5 +1,5 @@
 // A history is a list of sound changes, the earliest first.
-import ./change { Change, Word, changed }
+import ./change { Case, Change, Word, changed }
 
 // The word after every change of the history, each applied to what the one before it left.
 pub spec fn descendant(history: [Change], word: [u8]) -> [u8] {
@@ -19,6 +19,19 @@ pub spec fn is_shown(history: [Change], word: [u8], turn: Int) -> Bool {
   0 <= turn < history.size
     and descendant(history[turn + 1..], descendant(history[..turn], word))
       != descendant(history, word)
+}
+
+// The cases that a word meets of the change at this turn.
+pub fn cases(history: [Change], word: [u8], turn: Size) -> List<Case> {
+  require turn < history.size
+  claim if is_needed(history, word, turn) { not result.is_empty() }
+
+  history[turn].cases(modern(history[..turn], word))
+}
+
+// To have seen b become p is not to have seen g become k, even if one change does both.
+pub spec fn is_case_shown(history: [Change], word: [u8], turn: Int, case: Case) -> Bool {
+  is_shown(history, word, turn) and cases(history, word, turn).has(case)
 }
 
 pub fn modern(history: [Change], word: [u8]) -> Word {
@@ -42,6 +55,13 @@ pub fn shows(history: [Change], word: [u8], turn: Size) -> Bool {
   claim result == is_shown(history, word, turn)
 
   modern(history[turn + 1..], modern(history[..turn], word)) != modern(history, word)
+}
+
+pub fn shows_case(history: [Change], word: [u8], turn: Size, case: Case) -> Bool {
+  require turn < history.size
+  claim result == is_case_shown(history, word, turn, case)
+
+  shows(history, word, turn) and cases(history, word, turn).has(case)
 }
 
 // A change that altered a word, and what the word then was.

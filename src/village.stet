@@ -1,7 +1,7 @@
 // A puzzle: one history, and the streets that reveal it. Only old forms are stored, so the one way
 // to get a modern form is to pass a word through the history.
-import ./change { Change, Word, max_word_size }
-import ./history { descendant, is_needed, is_shown, needs, shows }
+import ./change { Case, Change, Word, max_word_size }
+import ./history { cases, descendant, is_case_shown, shows_case }
 
 // An example is shown beside its modern form. A sign's modern form is for the player to find.
 pub data Street { examples: List<Word>, signs: List<Word> }
@@ -16,10 +16,17 @@ pub spec fn is_inhabited(streets: [Street]) -> Bool {
   streets.size > 0 and every street in streets { street.signs.size > 0 }
 }
 
-// Whether an example on this street, or on a higher one, shows the change.
-pub spec fn is_taught(history: [Change], streets: [Street], depth: Int, turn: Int) -> Bool {
+// Whether an example on this street, or on a higher one, shows this case of the change.
+pub spec fn is_taught(
+  history: [Change],
+  streets: [Street],
+  depth: Int,
+  turn: Int,
+  case: Case,
+) -> Bool {
   any higher in 0..streets.size {
-    higher <= depth and any example in streets[higher].examples { is_shown(history, example, turn) }
+    higher <= depth
+      and any example in streets[higher].examples { is_case_shown(history, example, turn, case) }
   }
 }
 
@@ -27,7 +34,7 @@ pub spec fn is_fair(history: [Change], streets: [Street]) -> Bool {
   every depth in 0..streets.size {
     every sign in streets[depth].signs {
       every turn in 0..history.size {
-        if is_needed(history, sign, turn) { is_taught(history, streets, depth, turn) }
+        every case in cases(history, sign, turn) { is_taught(history, streets, depth, turn, case) }
       }
     }
   }
@@ -51,21 +58,21 @@ fn can_answer(changes: [Change], sign: [u8]) -> Bool {
   1 <= name.size <= max_word_size and name.all(letter => letter is 'a'..='z')
 }
 
-fn teaches(history: [Change], streets: [Street], depth: Size, turn: Size) -> Bool {
+fn teaches(history: [Change], streets: [Street], depth: Size, turn: Size, case: Case) -> Bool {
   require depth < streets.size, turn < history.size
-  claim result == is_taught(history, streets, depth, turn)
+  claim result == is_taught(history, streets, depth, turn, case)
 
   for higher in 0..depth + 1 {
     for example in streets[higher].examples {
-      if shows(history, example, turn) { return true }
+      if shows_case(history, example, turn, case) { return true }
     }
   }
 
   false
 }
 
-// Returns none if there's an empty street, a sign that needs a change before it has been shown, or
-// one whose name can't be typed.
+// Returns none if there's an empty street, a sign that needs a case of a change before it has been
+// shown, or one whose name can't be typed.
 pub fn Village.of(take history: List<Change>, take streets: List<Street>) -> Village? {
   claim (result is not none)
     == (is_inhabited(old streets)
@@ -78,7 +85,8 @@ pub fn Village.of(take history: List<Change>, take streets: List<Street>) -> Vil
     for sign in street.signs {
       if not can_answer(history, sign) { return none }
       for turn in 0..history.size {
-        if needs(history, sign, turn) and not teaches(history, streets, depth, turn) { return none }
+        needed = cases(history, sign, turn)
+        if not needed.all(case => teaches(history, streets, depth, turn, case)) { return none }
       }
     }
   }

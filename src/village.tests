@@ -23,6 +23,18 @@ test "an example doesn't count if a later change hides what happened to it" {
   expect Village.of(hiding, [street_of(["male"], ["mela"])]) is none
 }
 
+test "an example of one of a change's letters doesn't count for another" {
+  hardening: List<Change> = [becomes("bdg", "ptk", right: :edge)]
+  expect Village.of(hardening, [street_of(["mapab", "lowud"], ["bohug"])]) is none
+  expect Village.of(hardening, [street_of(["tilig"], ["bohug"])]) is not none
+}
+
+test "an example of one neighbor that a change names doesn't count for another" {
+  raising: List<Change> = [becomes("e", "i", right: one_of("mn"))]
+  expect Village.of(raising, [street_of(["senair"], ["yeyema"])]) is none
+  expect Village.of(raising, [street_of(["raukem"], ["yeyema"])]) is not none
+}
+
 test "a village has streets, and a street has signs" {
   expect Village.of(two_changes, []) is none
   expect Village.of(two_changes, [street_of(["kira"], [])]) is none
