@@ -36,6 +36,14 @@ test "the first hint counts the sign's changes, and has an example in view for e
   })
 }
 
+test "the first hint shows the sign's own letter changing, before the sign's own neighbor" {
+  var at_bohug = Player(App.new(2, excavate(2)))
+  expect read_message(at_bohug.look("\r\r?")).ends_with("Compare: afadog → afadok")
+
+  var at_yeyema = Player(App.new(1, excavate(1), 2))
+  expect read_message(at_yeyema.look("\r?")).ends_with("Compare: raukem → raucim")
+}
+
 test "the last hint and the claimed house both give each stage of the name, in order" {
   set_time_limit(120s)
   at_each_house(each(1..=8), (edit player, sign) => {
