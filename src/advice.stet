@@ -1,7 +1,7 @@
 // What the game can tell a player, using only the examples that are above water.
 import ./change { Word }
 import ./game { Game, right_name }
-import ./history { is_needed, is_shown }
+import ./history { cases, is_case_shown, is_needed, is_shown }
 import ./rivals { Mistake }
 import ./village { Street }
 
@@ -79,6 +79,13 @@ pub fn clues(game: Game) -> List<Word> {
   claim every turn in 0..game.village.history.size {
     if is_needed(game.village.history, game.sign(), turn) {
       any clue in result { is_shown(game.village.history, clue, turn) }
+    }
+  }
+
+  // The player sees the sign's own letters change, beside the neighbors that matter in the sign.
+  claim every turn in 0..game.village.history.size {
+    every case in cases(game.village.history, game.sign(), turn) {
+      any clue in result { is_case_shown(game.village.history, clue, turn, case) }
     }
   }
 

@@ -65,3 +65,26 @@ pub fn longest_chain(rules: [Change], word: [u8]) -> Int {
 pub fn shows(rules: [Change], word: [u8], turn: Size) -> Bool {
   evolve_skipping(rules, turn, word) != evolve(rules, word)
 }
+
+fn one_at_a_time(context: Context) -> List<Context> {
+  :one_of(choices) = context else return [context]
+  choices.map(letter => Context.one_of([letter]))
+}
+
+// Whether, for each thing that happens to the sign, it makes a difference to one of the examples. A
+// change is cut down for this to one letter, and to one of the neighbors that it names.
+pub fn prepares_for(rules: [Change], examples: [Word], sign: [u8]) -> Bool {
+  for turn, rule in rules {
+    for shift in rule.shifts {
+      for left in one_at_a_time(rule.left) {
+        for right in one_at_a_time(rule.right) {
+          narrow = rules[..turn] + [Change { shifts: [shift], left, right }] + rules[turn + 1..]
+          is_seen = examples.any(example => shows(narrow, example, turn))
+          if used(narrow, sign).has(turn) and not is_seen { return false }
+        }
+      }
+    }
+  }
+
+  true
+}

@@ -32,6 +32,7 @@ test "the first hint counts the sign's changes, and has an example in view for e
     clues = pairs_in(message)
     expect clues.all(clue => examples_above_water(player.state.game).has(clue))
     expect turns.all(turn => clues.any(clue => model.shows(rules, clue.0, turn)))
+    expect model.prepares_for(rules, clues.map(clue => clue.0), sign)
     expect clues.all(clue => turns.any(turn => model.shows(rules, clue.0, turn)))
   })
 }
