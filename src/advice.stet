@@ -73,27 +73,44 @@ fn objections(game: Game, name: [u8]) -> List<Objection> {
   })
 }
 
-// For each change that the sign needs, the simplest example that shows it.
-pub fn clues(game: Game) -> List<Word> {
-  claim every clue in result { is_example(game.uncovered(), clue) }
+// For each change that the sign needs, the simplest example of each case that the sign has.
+pub fn clues(game: Game) -> List<List<Word>> {
+  claim every group in result {
+    every clue in group { is_example(game.uncovered(), clue) }
+  }
+
   claim every turn in 0..game.village.history.size {
     if is_needed(game.village.history, game.sign(), turn) {
-      any clue in result { is_shown(game.village.history, clue, turn) }
+      any group in result {
+        any clue in group { is_shown(game.village.history, clue, turn) }
+      }
     }
   }
 
   // The player sees the sign's own letters change, beside the neighbors that matter in the sign.
   claim every turn in 0..game.village.history.size {
     every case in cases(game.village.history, game.sign(), turn) {
-      any clue in result { is_case_shown(game.village.history, clue, turn, case) }
+      any group in result {
+        any clue in group { is_case_shown(game.village.history, clue, turn, case) }
+      }
     }
+  }
+
+  history.steps(game.village.history, game.sign()).map(step => clues_to(game, step.turn))
+}
+
+fn clues_to(game: Game, turn: Size) -> List<Word> {
+  require turn < game.village.history.size
+  claim every clue in result { is_example(game.uncovered(), clue) }
+  claim every case in cases(game.village.history, game.sign(), turn) {
+    any clue in result { is_case_shown(game.village.history, clue, turn, case) }
   }
 
   changes = game.village.history
   examples = examples_of(game.uncovered())
   var found = List<Word>()
-  for step in history.steps(changes, game.sign()) {
-    showing = examples.filter(word => history.shows(changes, word, step.turn))
+  for case in cases(changes, game.sign(), turn) {
+    showing = examples.filter(word => history.shows_case(changes, word, turn, case))
     simplest =
       showing.min_by(word => history.steps(changes, word).size) else panic("a village is fair")
     found.push_unique(simplest)

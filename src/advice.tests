@@ -29,6 +29,12 @@ test "a change that's still under water plays no part" {
 }
 
 test "the clues show each change that the sign needs, in order, from any street above water" {
-  expect clues(game_at("tepo")) == [letters("mela")]
-  expect clues(game_at("kema")) == [letters("mela"), letters("kira")]
+  expect clues(game_at("tepo")) == [[letters("mela")]]
+  expect clues(game_at("kema")) == [[letters("mela")], [letters("kira")]]
+}
+
+test "a change that alters several of the sign's letters has a clue for each, and for no other" {
+  street = street_of(["aka", "ata", "apa"], ["apatapa"])
+  made = Village.of([becomes("ptk", "bdg", :vowel, :vowel)], [street]) else panic("it's fair")
+  expect clues(Game.new(made)) == [[letters("apa"), letters("ata")]]
 }

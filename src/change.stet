@@ -95,11 +95,12 @@ fn Context.named(self, neighbor: u8?) -> u8? {
 
 // The case of each letter that the change alters in this word.
 pub fn Change.cases(self, word: [u8]) -> List<Case> {
-  claim if result.is_empty() { changed(self, word, word.size) == word }
+  claim result.is_empty() == (changed(self, word, word.size) == word)
 
   var found = List<Case>()
   for at, letter in word {
-    invariant if found.is_empty() { changed(self, word, at) == word[..at] }
+    invariant changed(self, word, at).size <= at
+    invariant found.is_empty() == (changed(self, word, at) == word[..at])
 
     (previous, next) = (word.get(at - 1), word.get(at + 1))
     if @fate(previous, letter, next) != letter {

@@ -24,7 +24,7 @@ pub spec fn is_shown(history: [Change], word: [u8], turn: Int) -> Bool {
 // The cases that a word meets of the change at this turn.
 pub fn cases(history: [Change], word: [u8], turn: Size) -> List<Case> {
   require turn < history.size
-  claim if is_needed(history, word, turn) { not result.is_empty() }
+  claim is_needed(history, word, turn) == not result.is_empty()
 
   history[turn].cases(modern(history[..turn], word))
 }

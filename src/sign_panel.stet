@@ -60,7 +60,9 @@ fn prompt(game: Game, home: story.Home) {
     }
     :examples => {
       ui.text("This name went through {steps.size.with_noun("change", "changes")}. Compare:")
-      for clue in advice.clues(game) { ui.styled_text(pair(game, clue)) }
+      for group in advice.clues(game) {
+        ui.styled_text(group.map(clue => pair(game, clue)).join([Run { text: "  " }]))
+      }
     }
     :changes => {
       for at, step in steps {

@@ -1,9 +1,11 @@
 // Checks what's written under the signs of whole villages against the plain model.
-import ./change { Change, Context, Word, lost, max_word_size }
+import ./change { Change, Context, Word, becomes, lost, max_word_size }
 import ./excavate { excavate }
+import ./fixtures { street_of }
 import ./model
 import ./player { Player, examples_above_water, pairs_in, read_message }
 import ./solver
+import ./village { Village }
 
 // Calls `check` at each of the village's houses, with a player who has just walked up to it.
 fn at_each_house(number: Int, check: fn(edit Player, Word)) {
@@ -43,6 +45,13 @@ test "the first hint shows the sign's own letter changing, before the sign's own
 
   var at_yeyema = Player(App.new(1, excavate(1), 2))
   expect read_message(at_yeyema.look("\r?")).ends_with("Compare: raukem → raucim")
+}
+
+test "a change's examples share a line of the first hint, even three of the longest" {
+  street = street_of(["sapasa", "satasa", "sakasa"], ["apataka"])
+  made = Village.of([becomes("ptk", "bdg", :vowel, :vowel)], [street]) else panic("it's fair")
+  var player = Player(App.new(1, made))
+  expect player.look("\r\r?").contains("sapasa → sabasa  satasa → sadasa  sakasa → sagasa")
 }
 
 test "the last hint and the claimed house both give each stage of the name, in order" {
