@@ -92,6 +92,16 @@ test "the order of the changes doesn't matter on the second street" {
   expect words.all(word => model.evolve(backward, word) == model.evolve(made.history, word))
 }
 
+// Village 1805 once had gigaki here, which is jigage or jigaje by where "i becomes e at the end"
+// stands, and is jigage both forward and backward.
+test "swapping two of its changes renames no sign on the second street" {
+  made = excavate(1805)
+  (voicing, lowering, softening) = (made.history[4], made.history[5], made.history[7])
+  for sign in made.streets[1].signs {
+    expect model.evolve([voicing, softening, lowering], sign) == model.evolve(made.history, sign)
+  }
+}
+
 test "village 261, where one change can undo another, is a good puzzle" {
   expect_good_puzzle(excavate(261))
 }
