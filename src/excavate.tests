@@ -102,6 +102,39 @@ test "swapping two of its changes renames no sign on the second street" {
   }
 }
 
+// Every modern form that the word could have, if the rules' order were unknown.
+fn forms_in_any_order(rules: [Change], word: [u8]) -> Set<Word> {
+  if rules.is_empty() { return Set.of([copy word]) }
+  var forms = Set<Word>()
+  for first, rule in rules {
+    forms.add_all(
+      forms_in_any_order(rules[..first] + rules[first + 1..], model.evolve([rule], word))
+    )
+  }
+
+  forms
+}
+
+test "no word that the first two streets may use depends on the order of their changes" {
+  set_time_limit(120s)
+  var tried = Set<List<Change>>()
+  for number in 1..=5000 {
+    var rng = random.new(number)
+    drawn = lineage.draw(number, edit rng) else continue
+    dig = Dig { drawn, changes: drawn.history(), unused: [] }
+    rules = dig.revealed(1)
+    if not tried.add(copy rules) { continue }
+
+    for entry in lexicon.coin(dig.changes, 300, edit rng) {
+      if dig.is_ready(entry, 1) {
+        expect forms_in_any_order(rules, entry.word).keys() == [entry.modern]
+      }
+    }
+  }
+
+  expect tried.size > 500
+}
+
 test "village 261, where one change can undo another, is a good puzzle" {
   expect_good_puzzle(excavate(261))
 }
