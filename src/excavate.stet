@@ -107,13 +107,13 @@ fn Dig.revealed(self, depth: Size) -> List<Change> {
 }
 
 // A word may appear only once every change that it needs is due to be revealed. On the streets
-// before the one that introduces order, it also has to come out the same if those streets' changes
-// are run backward.
+// before the one that introduces order, it also has to come out the same in every order of those
+// streets' changes.
 fn Dig.is_ready(self, entry: Entry, depth: Size) -> Bool {
   if entry.turns.any(turn => @drawn.cast[turn].role.street > depth) { return false }
   ordering_street = Role.chain_middle.street
   depth >= ordering_street
-    or history.modern(@revealed(ordering_street - 1).reversed(), entry.word) == entry.modern
+    or history.always_gives(@revealed(ordering_street - 1), entry.word, entry.modern)
 }
 
 fn Dig.can_be_example(self, entry: Entry, depth: Size) -> Bool {

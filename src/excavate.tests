@@ -81,27 +81,6 @@ test "villages are regular, fair and deducible, and get deeper" {
   expect_deducible(made)
 }
 
-// Village 1 once had biki → bike here, where i became e before it could soften the k. Village 71
-// had such a word among its first street's examples.
-test "the order of the changes doesn't matter on the second street" {
-  made = excavate(each(1, 2, 3, 4, 5, 6, 7, 8, 71))
-  street = made.streets[1]
-  words = street.signs + street.examples + made.streets[0].examples
-  turns = Set.of(words.flat_map(word => model.used(made.history, word))).keys().sorted()
-  backward = turns.reversed().map(turn => made.history[turn])
-  expect words.all(word => model.evolve(backward, word) == model.evolve(made.history, word))
-}
-
-// Village 1805 once had gigaki here, which is jigage or jigaje by where "i becomes e at the end"
-// stands, and is jigage both forward and backward.
-test "swapping two of its changes renames no sign on the second street" {
-  made = excavate(1805)
-  (voicing, lowering, softening) = (made.history[4], made.history[5], made.history[7])
-  for sign in made.streets[1].signs {
-    expect model.evolve([voicing, softening, lowering], sign) == model.evolve(made.history, sign)
-  }
-}
-
 // Every modern form that the word could have, if the rules' order were unknown.
 fn forms_in_any_order(rules: [Change], word: [u8]) -> Set<Word> {
   if rules.is_empty() { return Set.of([copy word]) }
@@ -113,6 +92,20 @@ fn forms_in_any_order(rules: [Change], word: [u8]) -> Set<Word> {
   }
 
   forms
+}
+
+// Village 1 once had biki → bike here, where i became e before it could soften the k. Village 71
+// had such a word among its first street's examples, and 1805 had gigaki, which is the same forward
+// and backward.
+test "the order of the changes doesn't matter on the second street" {
+  made = excavate(each(1, 2, 3, 4, 5, 6, 7, 8, 71, 1805))
+  street = made.streets[1]
+  words = street.signs + street.examples + made.streets[0].examples
+  turns = Set.of(words.flat_map(word => model.used(made.history, word))).keys()
+  rules = turns.map(turn => made.history[turn])
+  for word in words {
+    expect forms_in_any_order(rules, word).keys() == [model.evolve(made.history, word)]
+  }
 }
 
 test "no word that the first two streets may use depends on the order of their changes" {

@@ -114,6 +114,14 @@ pub fn order_matters(history: [Change], word: [u8], first: Size, second: Size) -
   modern(moved(history, first, second), word) != modern(history, word)
 }
 
+// Whether the word ends as `outcome`, whichever order the changes come in.
+pub fn always_gives(changes: [Change], word: [u8], outcome: [u8]) -> Bool {
+  if changes.is_empty() { return word == outcome }
+  every first in 0..changes.size {
+    always_gives(without(changes, first), changes[first].apply(word), outcome)
+  }
+}
+
 // Whether the change at `second` reaches the word only because the one at `first` came before it.
 pub fn feeds(history: [Change], word: [u8], first: Size, second: Size) -> Bool {
   require first < second < history.size
