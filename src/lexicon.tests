@@ -62,6 +62,13 @@ test "a village's words are easy to say, old and modern, and are rude at no stag
   }
 }
 
+test "villages that once had a slur or an insult as a word have it no more" {
+  (number, insult) = each((235, "neger"), (238, "kafir"), (1600, "darki"), (3343, "moron"))
+  made = excavate(number)
+  words = made.streets.flat_map(street => street.examples + street.signs)
+  expect not words.any(word => spell(word) == insult or spell(made.modern(word)) == insult)
+}
+
 test "no word is coined that a lost letter or a new one makes hard to say or rude" {
   changes: List<Change> = [
     lost("ai", left: :edge),
