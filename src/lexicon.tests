@@ -17,6 +17,18 @@ test "a rude piece is found anywhere in a word" {
   expect is_rude("{each("", "ka")}{each(rude_pieces)}{each("", "lo")}")
 }
 
+// These come from searching the words of villages, and not from the game's list.
+const offensive_words = """
+  asol boner bugar buger darki dic dong foker gipo gonad hentai hoes hoker honki hore horni jizom
+  kafer kafir mofo mongo moron negar neger orgi pubes pusi sodom spic spik testis toser vagina
+  vajina
+  """
+
+test "no offensive word is used, alone or inside a longer one" {
+  word = each(offensive_words.words().list())
+  expect not is_usable(word) and is_rude("ta{word}li")
+}
+
 test "each entry has its own modern form, which the history gives it" (seed: u16) {
   changes: List<Change> = [becomes("e", "i"), lost("h")]
   var rng = random.new(seed)
