@@ -14,9 +14,12 @@ const final_codas: List<Text> = ["n", "n", "m", "s", "l", "r", "t", "d", "b", "g
 
 // Random syllables spell these now and then, and no family should be called by one.
 const rude_pieces: List<Text> = [
-  "anal", "anus", "arse", "cum", "cun", "dago", "dik", "dild", "fag", "fart", "fuc", "fuk", "homo",
-  "jap", "kike", "kum", "kunt", "nazi", "negr", "nig", "paki", "pedo", "peni", "pis", "porn",
-  "puta", "rape", "semen", "tard", "tit", "turd", "wank", "wog", "wop",
+  "anal", "anus", "arse", "asol", "boner", "bugar", "buger", "cum", "cun", "dago", "darki", "dic",
+  "dik", "dild", "dong", "fag", "fart", "foker", "fuc", "fuk", "gipo", "gonad", "hentai", "hoes",
+  "hoker", "homo", "honki", "hore", "horni", "jap", "jiz", "kafer", "kafir", "kike", "kum", "kunt",
+  "mofo", "mongo", "moron", "nazi", "negar", "neger", "negr", "nig", "orgi", "paki", "pedo", "peni",
+  "pis", "porn", "pube", "pusi", "puta", "rape", "semen", "sodom", "spic", "spik", "tard", "testi",
+  "tit", "toser", "turd", "vagi", "vaji", "wank", "wog", "wop",
 ]
 
 // An old word, its modern form, and the turns of the changes that it needs.
