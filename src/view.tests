@@ -101,6 +101,15 @@ test "Esc asks before leaving, and keys for the question aren't typed into the n
   expect player.session.has_quit()
 }
 
+test "with Caps Lock on, the question on leaving can still be answered" {
+  var player = Player(App.new(1, hamlet()))
+  _ = player.press("\r\rMA\x1b")
+  expect player.press("NCI\r").contains("maci ✓")
+  _ = player.press("\x1b")
+  _ = player.press("Y")
+  expect player.session.has_quit()
+}
+
 test "a finished street or village isn't played again on coming back" {
   var player = Player(App.new(4, hamlet()))
   _ = player.press("\r\rmaci\r")
