@@ -110,6 +110,16 @@ test "with Caps Lock on, the question on leaving can still be answered" {
   expect player.session.has_quit()
 }
 
+test "wherever the player is, a capital does just what its small letter does" {
+  path = each("", "\r", "\r\r", "\r\rx\r", "\r\rmaci\r", "\r\r{first_street}\r\rtipo\r\rcima\r\r")
+  question = each("", "\x1b")
+  letter = spell([each("abcdefghijklmnopqrstuvwxyz".bytes)])
+  var small = Player(App.new(1, hamlet())), capital = Player(App.new(1, hamlet()))
+  expect small.press("{path}{question}") == capital.press("{path}{question}")
+  expect small.press(letter) == capital.press(letter.upper_ascii())
+  expect small.session.has_quit() == capital.session.has_quit()
+}
+
 test "a finished street or village isn't played again on coming back" {
   var player = Player(App.new(4, hamlet()))
   _ = player.press("\r\rmaci\r")
