@@ -61,13 +61,16 @@ fn page(state: App, columns: Size, rows: Size) {
 fn leaving_dialog(edit state: App) {
   ui.dialog("leave", "Leave the village?", width: :fixed(44), gap: 1, () => {
     ui.text("You can come back to the start of the street that you've reached.")
-    if ui.is_pressed(:char('y'), help: "leave") { ui.quit() }
-    if ui.is_pressed(:char('n'), help: "stay") or ui.is_pressed(:escape) {
-      state.is_leaving = false
-    }
+    if is_letter_pressed('y', help: "leave") { ui.quit() }
+    if is_letter_pressed('n', help: "stay") or ui.is_pressed(:escape) { state.is_leaving = false }
 
     ui.key_help()
   })
+}
+
+// A capital counts too, as it does in a name.
+fn is_letter_pressed(letter: Char, help: Str) -> Bool {
+  ui.is_pressed(:char(letter), help: help) or ui.is_pressed(:char(letter.upper_ascii()))
 }
 
 fn header(state: App) {
