@@ -4,11 +4,21 @@
 - The spec doesn't ask for saved games, so the program touches no files, and a player comes back to
   the start of a street with `--village` and `--street`. Should it save?
 - "Each change it needs has appeared in a visible example" is read strictly. The example has to be
-  one whose modern form would be different without that change. Examples from higher streets count,
-  since they stay in the word list.
+  one whose modern form would be different without that change, and in which the change alters the
+  same letter as in the sign, beside the same neighbor if it names several. Examples from higher
+  streets count, since they stay in the word list.
 - The spec doesn't say how firmly the examples have to settle a sign, and no list of them rules out
-  every theory. Rule 7 stops at settings of two conditions, and at players who trust the notebook.
-  Is that far enough? Going further would take more examples on each street.
+  every theory. Is rule 7 enough? These theories are outside it, fit every example, and misname a
+  sign. Ruling them out would take more examples, and give most village numbers other words.
+  - "k becomes c on either side of i" calls village 1's kikaskib cicascib, and not cikascib. About
+    6 villages in 10 leave room for such a theory.
+  - "l becomes u at the end or before a consonant" calls village 4's ailtel aiuteu, and not ailteu.
+    About 1 in 2, or 3 in 4 with settings such as "at the end or before g".
+  - "Only a word's first ki changes" calls kikaskib cikaskib. About 1 in 5.
+  - "k, g become c, j before i", where no example has gi, calls village 97's kigike cijike, and not
+    cigike. About 1 in 400.
+- In a window of 15 rows or fewer, a sign is asked about with no room for any example, under a
+  warning about the size. Should the game refuse to play there?
 
 ## Rules that must always hold
 1. Every word that I see went through the same changes in the same order, with no exceptions.
@@ -19,8 +29,9 @@
 5. Each deeper street brings a change that I haven't seen, and some changes work only because
    another came first.
 6. What the game tells me about the language is true, and it doesn't give a name away unless I ask.
-7. If my theory follows the notebook, has no more new changes than the street brings, gives each a
-   setting of at most two conditions and fits every example, then it names every sign rightly.
+7. If my theory follows the notebook, has no more new changes than the street brings and fits every
+   example, then it names every sign rightly. This holds for changes to letters that I've seen
+   change, whose setting is at most one condition on each side, or either of two letters on one.
 
 ## Other rules
 - A number always gives the same village. Eight kinds of opening change take turns, and village 1
@@ -30,16 +41,20 @@
 - No two of a village's changes act on the same letter, and no two of its words have the same modern
   form. A sign's name always differs from its old form, by at most five
   changes.
-- Words that are hard to say or look rude in English are never picked. Only s can come before
-  another consonant at the start of a word. A stage between the old form and the modern one may be
-  hard to say, but is never rude.
+- On the first two streets, every word comes out the same in any order of their three changes.
+- Words that are hard to say, or that have a piece from a list of rude ones, are never picked. Only
+  s can come before another consonant at the start of a word. A stage between the old form and the
+  modern one may be hard to say, but has no such piece.
 - `--street` counts the higher streets as claimed, and shows their examples and notes.
-- A name is at most nine letters. Capitals count as small letters, and other characters are ignored.
+- A name is at most nine letters. Other characters are ignored, and so is pasted text.
+- Capitals count as small letters, in a name and in the question on leaving.
 - Wrong names cost nothing but the final count of names found at the first call with no hint. That
   count covers only the houses claimed in this run.
 - A wrong name stays to be corrected. If likely wrong theories explain it, the game points to the
   example that refutes the most of them, counting the broadest first. Otherwise it says how much of
   the start was right.
+- The first hint has a line for each of the sign's changes, with an example of each letter that the
+  change alters in the sign.
 - After a wrong name, `?` brings back the last hint before it gives the next.
 - Under 80 columns the picture is left out. From 32 rows, the notebook is always in view.
 - Ctrl-C leaves without asking, and exits with 130.

@@ -26,30 +26,31 @@ Use a window of at least 80 by 24. Nothing is saved, but on leaving, the game pr
 
 ## What's proved
 - The modern form of a word is what's left after the village's changes, in their one order. A change treats each letter by that letter and its two neighbors alone. It never lengthens a word, or alters one that has none of its letters.
-- Each change that the sign in front of you needs shows in an example on your street or a higher one.
+- Each change that the sign in front of you needs shows in an example on your street or a higher one. If a change covers several letters, or names several neighbors, the example has the same ones as the sign.
 - Typing a sign's modern name and pressing Enter claims that house. No other key or name claims any, and the modern name is never called wrong.
 - No key takes a claim away or alters a claimed house, on your street or one that you've passed, until Enter at the ending starts the next village. The final count has every house that you claimed.
 - You go down only when every house on your street is claimed, and then Enter takes you on. The ending waits for the last street. `--street` can start you lower.
 - A house's hint moves on only when you press `?` there, one step at a time.
-- The hints are made from exactly the changes that the sign needs, in order. The first hint's examples are above water, and one of them shows each of those changes.
+- The hints are made from exactly the changes that the sign needs, in order. The first hint's examples are above water, and they show each of those changes, on the same letters as in the sign.
 - When a wrong name is said to be the old one, or to begin rightly, that's so. An example that it's answered with is above water.
 
-The proofs about keys start at the function that's handed a key, and those about hints and wrong names end at the facts that are handed to the screen. Reading the terminal, the question on leaving, and all drawing and wording are only tested.
+The proofs about keys start at the function that's handed a key, and those about hints and wrong names end at the functions that work out the facts. Reading the terminal, the question on leaving, passing those facts to the screen, and all drawing and wording are only tested.
 
 ## What's checked whenever a village is made
 A village that fails one of these checks is thrown away, and another is drawn.
 - No sign needs a change before an example shows it, and each name is one to nine small letters. This check is proved exact, and the proofs above rest on it.
 - The examples settle each sign. This check is only tested. It covers two kinds of theory, each of which has to contradict an example or give the right names anyway:
-  - Those that follow the notebook, and explain the letters that are newly seen to change by no more changes than the street brings. These may be grouped in any way, stand anywhere in the order, and have any setting of up to two conditions, such as "between vowels" or "before m or n" (src/theories.stet).
+  - Those that follow the notebook, and explain the letters that are newly seen to change by no more changes than the street brings. These may be grouped in any way, stand anywhere in the order, and have a setting with at most one condition on each side, such as "between vowels", or with either of two letters on one side, such as "before m or n" (src/theories.stet).
   - Those that are wrong in one way about any change, even one in the notebook (src/rivals.stet).
 
-  A theory with more changes or a longer setting can still fit, and so can one that goes against the notebook and is wrong in two ways.
+  Other theories can still fit and give a wrong name: one with more changes, one with a setting such as "on either side of i" or "at the end or before a consonant", or one that goes against the notebook and is wrong in two ways. NOTES.md has examples.
 
 ## What's only tested
-- That a change picks out the right neighbors, such as a vowel or the end of the word. The claims share that code, so it's compared with a plain model.
-- That a number yields a village at all, that each street adds the changes that its story tells of, and that deep signs need chains of two and three changes.
+- That a change picks out the right neighbors, such as a vowel or the end of the word, and that its letters and named neighbors are told apart. The claims share that code, so it's compared with a plain model.
+- That ← and → reach every house, that `?` gives a hint at all, the count of names found at the first call, and the options that are printed on leaving.
+- That a number yields a village at all, that each street adds the changes that its story tells of, that order plays no part on the first two, and that deep signs need chains of two and three changes.
 - That the examples settle each sign. For the first kind of theory, a separate solver is given only the notebook, the examples and the number of new changes, and has to find just the true names. For the second kind, the test uses the game's own list.
-- That words are easy to say, and have none of a list of rude pieces.
+- That words are easy to say, and have none of a list of rude pieces. No such list is complete.
 - That the arrows reach every example above water, at 80 by 24 and two other sizes.
 - That the hints, the notebook and the reasons for a wrong name are true as they're drawn, and that the example for a wrong name refutes the simple theories behind it, if any one example does. These tests read the screens of whole villages.
 

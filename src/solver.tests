@@ -14,7 +14,7 @@ const vowels = "aeiou"
 const consonants = "bcdfghjklmnpqrstvwxyz"
 const alphabet = vowels + consonants
 
-// Every setting that has at most two conditions: one on each side, or either of two letters on one.
+// Every setting that has at most one condition on each side, or either of two letters on one.
 const settings: List<(Context, Context)> = list_settings()
 
 fn list_settings() -> List<(Context, Context)> {

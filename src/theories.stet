@@ -117,8 +117,9 @@ fn Search.extend(edit self, theory: [Change], forms: [Word], notes: [Change], gr
   }
 }
 
-// The group in every setting that has at most two conditions, as each of the catalogue's has. A
-// letter that's never beside the group's in these forms would make no difference, so it's left out.
+// The group in every setting that's shaped like the catalogue's: at most one condition on each
+// side, or either of two letters on one. A letter that's never beside the group's in these forms
+// would make no difference, so it's left out.
 fn in_each_setting(group: Change, forms: [Word]) -> List<Change> {
   (before, after) = (neighbors(group, forms, -1), neighbors(group, forms, 1))
   rights = single_conditions(after)
