@@ -1,24 +1,7 @@
 # Notes
 
 ## Open questions about the spec
-- The spec doesn't ask for saved games, so the program touches no files, and a player comes back to
-  the start of a street with `--village` and `--street`. Should it save?
-- "Each change it needs has appeared in a visible example" is read strictly. The example has to be
-  one whose modern form would be different without that change, and in which the change alters the
-  same letter as in the sign, beside the same neighbor if it names several. Examples from higher
-  streets count, since they stay in the word list.
-- The spec doesn't say how firmly the examples have to settle a sign, and no list of them rules out
-  every theory. Is rule 7 enough? These theories are outside it, fit every example, and misname a
-  sign. Ruling them out would take more examples, and give most village numbers other words.
-  - "k becomes c on either side of i" calls village 1's kikaskib cicascib, and not cikascib. About
-    6 villages in 10 leave room for such a theory.
-  - "l becomes u at the end or before a consonant" calls village 4's ailtel aiuteu, and not ailteu.
-    About 1 in 2, or 3 in 4 with settings such as "at the end or before g".
-  - "Only a word's first ki changes" calls kikaskib cikaskib. About 1 in 5.
-  - "k, g become c, j before i", where no example has gi, calls village 97's kigike cijike, and not
-    cigike. About 1 in 400.
-- In a window of 15 rows or fewer, a sign is asked about with no room for any example, under a
-  warning about the size. Should the game refuse to play there?
+None.
 
 ## Rules that must always hold
 1. Every word that I see went through the same changes in the same order, with no exceptions.
@@ -32,10 +15,27 @@
 7. If my theory follows the notebook, has no more new changes than the street brings and fits every
    example, then it names every sign rightly. This holds for changes to letters that I've seen
    change, whose setting is at most one condition on each side, or either of two letters on one.
+8. The slate says that an example fits exactly when its lines, in the order shown, turn the old form
+   into the modern one.
+9. The slate gives nothing away. What it shows depends only on what I've written, the notebook and
+   the examples above water. It never works out a sign, or calls a theory right.
+10. Nothing that I do on the slate alters the language, the notebook, a house, a hint or my final
+    count.
 
 ## Other rules
-- A number always gives the same village. Eight kinds of opening change take turns, and village 1
-  opens with k becoming c before i. After the largest number comes village 1.
+- A number always gives the same village, and every village keeps its words from one version to the
+  next. Eight kinds of opening change take turns, and village 1 opens with k becoming c before i.
+  After the largest number comes village 1.
+- Nothing is saved, the slate included.
+- Rule 2 is read strictly. The example has to be one whose modern form would be different without
+  that change, and in which the change alters the same letter as in the sign, beside the same
+  neighbor if it names several. Examples from higher streets count, since they stay in the word list.
+- A theory that's outside rule 7 may fit every example and still misname a sign, as these do:
+  - "k becomes c on either side of i" calls village 1's kikaskib cicascib, and not cikascib.
+  - "l becomes u at the end or before a consonant" calls village 4's ailtel aiuteu, and not ailteu.
+  - "Only a word's first ki changes" calls kikaskib cikaskib.
+  - "k, g become c, j before i", where no example has gi, calls village 97's kigike cijike, and not
+    cigike.
 - One letter is one sound. The vowels are a, e, i, o and u, so w and y are consonants.
 - A change alters all of a word's letters at once, and doesn't act again on its own result.
 - No two of a village's changes act on the same letter, and no two of its words have the same modern
@@ -57,4 +57,12 @@
   change alters in the sign.
 - After a wrong name, `?` brings back the last hint before it gives the next.
 - Under 80 columns the picture is left out. From 32 rows, the notebook is always in view.
+- A small window gets a warning, and the game still plays, even with no room for an example.
 - Ctrl-C leaves without asking, and exits with 130.
+- The slate opens on arriving at a street and at any of its houses, until they're all claimed. It
+  doesn't open during the opening story, when no example is above water yet.
+- A slate line's 70 characters are counted as typed, spaces and all. A longer line is refused, and
+  not cut short. A line can be pasted, and is kept in my own words.
+- A slate line may use any letter from a to z, even one that the village doesn't have, and may turn
+  a letter into itself.
+- After each alteration, the slate picks the first example, so that the misfits are in view.
