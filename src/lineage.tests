@@ -1,5 +1,7 @@
 import ./change { spell }
 import ./history { modern, needs, order_matters, steps }
+import ./reading { read_change }
+import ./wording { describe }
 
 test "every chain has a word that takes all three steps, each opened by the last" {
   words = ["kelta", "lodon", "mates", "male", "gahi", "aseta", "pawu", "sukam"]
@@ -37,4 +39,10 @@ test "every chain can begin a lineage" {
   number = each(1..=chains.size)
   var rng = random.new(1)
   expect draw(number, edit rng) is not none
+}
+
+test "the notebook's sentence for each change in the catalogue is read back as that change" {
+  for rule in each(chains + feeding_pairs + late_pairs + lone_changes) {
+    expect read_change(describe(rule)) == rule
+  }
 }
