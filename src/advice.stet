@@ -1,8 +1,10 @@
 // What the game can tell a player, using only the examples that are above water.
 import ./change { Word }
 import ./game { Game, right_name }
-import ./history { cases, is_case_shown, is_needed, is_shown }
+import ./history { cases, descendant, is_case_shown, is_needed, is_shown }
 import ./rivals { Mistake }
+import ./slate { Slate }
+import ./theories { Pair }
 import ./village { Street }
 
 pub type Review =
@@ -124,6 +126,20 @@ fn clues_to(game: Game, turn: Size) -> List<Word> {
 pub fn settled_turns(game: Game) -> List<Size> {
   finished = if game.is_street_home() { game.depth + 1 } else { game.depth }
   shown_turns(game, game.uncovered()[..finished])
+}
+
+// The slate as it is before the player has written on it.
+pub fn fresh_slate(game: Game) -> Slate {
+  claim result.theory() == settled_turns(game).map(turn => game.village.history[turn])
+  claim every example in result.examples {
+    is_example(game.uncovered(), example.word)
+      and example.modern == descendant(game.village.history, example.word)
+  }
+
+  Slate(
+    settled_turns(game).map(turn => game.village.history[turn]),
+    examples_of(game.uncovered()).map(word => Pair { word, modern: game.village.modern(word) }),
+  )
 }
 
 // The turns of the changes that these streets' examples show, in order.
