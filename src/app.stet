@@ -4,6 +4,8 @@ import ./change { Word, max_word_size }
 import ./excavate { Number, excavate }
 import ./game { Game, keeps_progress, right_name }
 import ./picture { Weather }
+import ./slate { Slate }
+import ./slate_panel { Visit }
 import ./village { Village }
 
 pub type Scene = opening | arrival | house | closing
@@ -21,6 +23,9 @@ pub type App {
   // Which is in front, on a screen that has no room for both the notebook and the words.
   pub shows_notebook: Bool = false,
   pub is_leaving: Bool = false,
+  pub slate: Slate,
+  // This is none while the slate is closed.
+  pub slate_visit: Visit? = none,
   pub readonly weather: Weather = Weather {},
 }
   // The ending is the only way to another village, and it waits until everyone is home.
@@ -32,11 +37,17 @@ pub type App {
   // The game never says that nobody answers to the right name.
   claim if @miss is some(miss) { miss.name != right_name(@game) }
 
+pub spec fn is_same_but_for_slate(before: App, after: App) -> Bool {
+  identical(after, App { ..before, slate: after.slate, slate_visit: after.slate_visit })
+}
+
 // The opening is only for a player who starts at the top.
 pub fn App.new(number: Number, take village: Village, depth: Size = 0) -> App {
+  game = Game.new(village, depth)
   App {
     number,
-    game: Game.new(village, depth),
+    slate: advice.fresh_slate(game),
+    game,
     scene: if depth == 0 { :opening } else { :arrival },
   }
 }
@@ -51,6 +62,13 @@ pub fn App.bookmark(self) -> (Number, Int) {
 fn App.next_number(self) -> Number { @number.checked_add(1) else 1 }
 
 pub fn App.is_asking(self) -> Bool { @scene is :house and not @game.here().is_claimed }
+
+// No example is above water during the opening.
+pub fn App.can_open_slate(self) -> Bool { @scene is not :opening and not @game.is_street_home() }
+
+pub fn App.open_slate(edit self) {
+  if @can_open_slate() { @slate_visit = Visit {} }
+}
 
 // The first street stays under water until the opening has been read.
 pub fn App.tick(edit self) {
@@ -97,6 +115,7 @@ fn App.leave_house(edit self) {
     @scene = :closing
   } else if @game.descend() {
     (@scene, @shows_notebook) = (:arrival, false)
+    @slate = advice.fresh_slate(@game)
   } else {
     @game.walk_to_empty_house()
   }

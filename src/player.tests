@@ -1,5 +1,6 @@
 // Runs the view with no terminal, and reads its screen.
 import extra/term_ui as ui
+import extra/tui { Frame }
 import ./app { App }
 import ./change { Word, letters }
 import ./game { Game }
@@ -14,9 +15,11 @@ pub fn Player.new(take state: App, size: (Int, Int) = (80, 24)) -> Player {
 }
 
 // Types the keys, and returns what's then on the screen.
-pub fn Player.press(edit self, keys: Str) -> Text {
+pub fn Player.press(edit self, keys: Str) -> Text { @frame(keys).text() }
+
+pub fn Player.frame(edit self, keys: Str) -> Frame {
   @session.send_keys(keys)
-  @session.render((edit provider) => with ui.View = edit provider { view.show(edit @state) }).text()
+  @session.render((edit provider) => with ui.View = edit provider { view.show(edit @state) })
 }
 
 // The lines inside the panels, without the picture, the borders or a scroll bar.

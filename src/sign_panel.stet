@@ -44,7 +44,7 @@ fn draw_sign(edit frame: Frame, state: App) {
   name_column = sign.size + 11
   if state.is_asking() {
     frame.put(name_column, 1, spell(state.typed), styles.modern_word)
-    frame.cursor = (name_column + state.typed.size, 1)
+    if state.slate_visit is none { frame.cursor = (name_column + state.typed.size, 1) }
   } else {
     frame.put(name_column, 1, "{spell(state.game.village.modern(sign))} ✓", styles.modern_word)
   }

@@ -1,12 +1,13 @@
 // How the screen is laid out, and what each key does.
 import extra/term_ui as ui
 import extra/tui { Event }
-import ./app { App }
+import ./app { App, is_same_but_for_slate }
 import ./change { max_word_size }
 import ./game { keeps_progress, right_name }
 import ./notebook
 import ./picture
 import ./sign_panel
+import ./slate_panel
 import ./story
 import ./styles
 import ./word_list
@@ -35,11 +36,24 @@ pub fn show(edit state: App) {
   ui.with_size((columns, rows) => {
     margins = (max(columns - max_columns, 0) / 2, max(rows - max_rows, 0) / 2)
     ui.column(height: :fill, padding: margins, () => page(state, columns, rows))
+
+    // The page is still drawn under the slate, so that its word list stays where it was scrolled
+    // to.
+    show_slate(edit state, columns - 2 * margins.0, rows - 2 * margins.1)
   })
 
   if ui.every("weather", beat) { state.tick() }
   if state.is_leaving { return leaving_dialog(edit state) }
-  ui.intercept_keys(event => handle(edit state, event))
+  if state.slate_visit is none { ui.intercept_keys(event => handle(edit state, event)) }
+}
+
+fn show_slate(edit state: App, columns: Size, rows: Size) {
+  // Nothing that's done on the slate reaches the game, or the name that's being typed.
+  claim is_same_but_for_slate(old state, state)
+
+  edit visit = state.slate_visit else return
+  slate_panel.show(edit state.slate, edit visit, columns, rows)
+  if visit.is_over { state.slate_visit = none }
 }
 
 fn page(state: App, columns: Size, rows: Size) {
@@ -166,8 +180,12 @@ fn handle(edit state: App, event: Event) -> Bool {
     }
   }
 
+  // Opening the slate changes nothing else.
+  claim if event is :key(:char('='), :plain) { is_same_but_for_slate(before, state) }
+
   match event {
     :key(:char('?'), :plain) => state.ask_for_hint()
+    :key(:char('='), :plain) => state.open_slate()
     :key(:char(key), :plain) => state.type_key(key)
     :key(:backspace, _) | :key(:char('h'), :ctrl) => state.erase()
     :key(:enter, _) => state.proceed()

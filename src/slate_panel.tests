@@ -1,0 +1,167 @@
+// Works the slate from the keyboard, and reads its screen.
+import ./app { App }
+import ./change { becomes, one_of }
+import ./excavate { Number, StreetNumber, excavate }
+import ./fixtures { hamlet, street_of }
+import ./model
+import ./player { Player }
+import ./village { Village }
+
+const down = "\x1b[B"
+const right = "\x1b[C"
+const escape = "\x1b"
+
+// What's in view on the slate, with each run of spaces as one.
+data Sight {
+  lines: List<Text>,
+  count: Text,
+  examples: List<Text>,
+  steps: List<Text>,
+  message: Text,
+}
+
+fn squeezed(text: Str) -> Text { text.replace("┃", "").words().list().join(" ") }
+
+fn read_slate(screen: Str) -> Sight {
+  rows = screen.lines().filter_map(line => line.split_text("│").get(1))
+  divider = rows.find_where(row => row.contains("──")) else panic("there's no slate in {screen}")
+  results = rows[divider + 1..rows.size - 3].map(row => row.char_list())
+  examples = results.map(row => squeezed(row[..examples_width + 1].map(each => "{each}").join("")))
+  steps = results.map(row => squeezed(row[examples_width + 1..].map(each => "{each}").join("")))
+  Sight {
+    lines: rows[..divider].map(row => squeezed(row)).filter(line => line[0].is_digit()),
+    count: examples[0],
+    examples: examples[1..].filter(row => not row.is_empty()),
+    steps: steps.filter(row => not row.is_empty()),
+    message: squeezed(rows[rows.size - 3..rows.size - 1].join(" ")),
+  }
+}
+
+fn Sight.misfits(self) -> List<Text> { @examples.filter(row => row.starts_with("✗")) }
+
+fn Player.see(edit self, keys: Str) -> Sight { read_slate(@look(keys)) }
+
+fn at_first_house(
+  take village: Village,
+  street: StreetNumber,
+  size: (Int, Int) = (80, 24),
+) -> Player {
+  var player = Player(App.new(1, village, street - 1), size)
+  _ = player.press(if street == 1 { "\r\r" } else { "\r" })
+  player
+}
+
+fn at_slate(number: Number, street: StreetNumber) -> Player {
+  var player = at_first_house(excavate(number), street)
+  _ = player.press("=")
+  player
+}
+
+// Goes through the examples to this one, and returns its steps.
+fn Player.steps_of(edit self, word: Str) -> List<Text> {
+  if @session.focused_name() != "examples" { _ = @press("\t") }
+  var sight = @see("\x1b[H")
+  for _ in 0..@state.slate.examples.size {
+    if sight.steps[0] == "Steps of {word}" { return sight.steps[1..] }
+    sight = @see(down)
+  }
+
+  panic("{word} can't be picked")
+}
+
+test "the slate starts with the notebook's lines, and lists the misfits first" {
+  var player = at_first_house(hamlet(), 2)
+  sight = player.see("=")
+  expect sight.lines == ["1. k becomes c before i"] and sight.count == "3 of 5 examples fit"
+  expect sight.examples == [
+    "✗ mela → mila but the lines give mela",
+    "✗ kesu → cisu but the lines give kesu",
+    "✓ kira → cira",
+    "✓ kano → kano",
+    "✓ soki → soci",
+  ]
+
+  expect player.steps_of("soki") == ["soci by line 1"]
+  expect player.steps_of("kesu") == ["No line alters it."]
+}
+
+test "the slate opens on a street that has an unclaimed house, and nowhere else" {
+  (keys, opens) = each(
+    ("", false),
+    ("\r", true),
+    ("\r\r", true),
+    ("\r\rmaci\r", true),
+    ("\r\rmaci\r\rcika\r\rcilu\r", false),
+    ("\r\rmaci\r\rcika\r\rcilu\r\r", true),
+    ("\r\rmaci\r\rcika\r\rcilu\r\r\rtipo\r\rcima\r\r", false),
+  )
+
+  var player = Player(App.new(1, hamlet()))
+  before = player.press(keys)
+  after = player.press("=")
+  expect after.contains("examples fit") == opens and (opens or after == before)
+}
+
+test "Esc returns to just where the player was" {
+  var player = at_first_house(excavate(1), 4)
+  before = player.press(each("ab", "ab\r", "??ab", "\tab", "{right}{down}{down}{down}ab"))
+  game = player.state.game
+  _ = player.see("=?qb\r{right}\t{down}\x7f=")
+  expect player.press(escape) == before and player.state.game == game
+  expect player.press("c").contains("→  abc")
+}
+
+test "the slate is the same at any house, after any hint or miss" {
+  var plain = at_first_house(hamlet(), 2), helped = at_first_house(hamlet(), 2)
+  expect helped.press("{each("???", "tepo\r", "tipo\r", "{right}cim")}=") == plain.press("=")
+}
+
+test "the slate is the same in a village with other signs, deeper streets and hidden changes" {
+  other = Village.of(
+    [becomes("k", "c", right: one_of("ie")), becomes("m", "w")],
+    [street_of(["kira", "kano", "soki"], ["kiko"]), street_of(["mara"], ["moki"])],
+  ) else panic("it's fair")
+
+  var here = at_first_house(hamlet(), 1), there = at_first_house(other, 1)
+  for keys in ["=", down, down] { expect here.press(keys) == there.press(keys) }
+}
+
+test "every example can be picked, in the word list's order, and shows the plain model's steps" {
+  var player = at_slate(each(1, 2), 6)
+  village = player.state.game.village
+  notebook = player.state.slate.theory()
+  words = village.streets.reversed().flat_map(street => street.examples)
+  misfits =
+    words.filter(word => model.evolve(notebook, word) != model.evolve(village.history, word))
+  var sight = player.see("\t")
+  expect sight.count == "{words.size - misfits.size} of {words.size} examples fit"
+  for word in misfits + words.filter(word => not misfits.has(word)) {
+    pair = "{spell(word)} → {spell(model.evolve(village.history, word))}"
+    outcome = spell(model.evolve(notebook, word))
+    expect sight.examples.has(
+      if misfits.has(word) { "✗ {pair} but the lines give {outcome}" } else { "✓ {pair}" }
+    )
+
+    taken = model.used(notebook, word).map(turn => {
+      "{spell(model.evolve(notebook[..turn + 1], word))} by line {turn + 1}"
+    })
+
+    expect sight.steps[0] == "Steps of {spell(word)}"
+    expect sight.steps[1..].filter(step => step != "No line alters it.") == taken
+    sight = player.see(down)
+  }
+}
+
+test "the slate hides the whole page in a large window, and warns of a small one" {
+  var large = at_first_house(hamlet(), 1, each((81, 25), (101, 45), (200, 60)))
+  screen = large.press("=")
+  expect not screen.contains(each("Drowned", "maki", "Esc leave", "~", "Best in"))
+
+  var small = at_first_house(hamlet(), 1, each((79, 24), (80, 23)))
+  expect small.press("=").contains("Best in a window of 80 by 24")
+}
+
+test "the name's cursor doesn't show through the slate" {
+  var player = at_first_house(hamlet(), 1)
+  expect player.frame("ma").cursor is not none and player.frame("=").cursor is none
+}
