@@ -3,6 +3,7 @@ import ./app { App }
 import ./change { becomes, one_of }
 import ./excavate { Number, StreetNumber, excavate }
 import ./fixtures { hamlet, street_of }
+import ./game { Tally }
 import ./model
 import ./player { Player }
 import ./village { Village }
@@ -10,6 +11,7 @@ import ./village { Village }
 const down = "\x1b[B"
 const right = "\x1b[C"
 const escape = "\x1b"
+const clear = "\x15"  // Ctrl-U
 
 // What's in view on the slate, with each run of spaces as one.
 data Sight {
@@ -106,7 +108,7 @@ test "Esc returns to just where the player was" {
   var player = at_first_house(excavate(1), 4)
   before = player.press(each("ab", "ab\r", "??ab", "\tab", "{right}{down}{down}{down}ab"))
   game = player.state.game
-  _ = player.see("=?qb\r{right}\t{down}\x7f=")
+  _ = player.see("=?qb\r{right}\t{down}\x7f=ak is lost\r")
   expect player.press(escape) == before and player.state.game == game
   expect player.press("c").contains("→  abc")
 }
@@ -123,7 +125,9 @@ test "the slate is the same in a village with other signs, deeper streets and hi
   ) else panic("it's fair")
 
   var here = at_first_house(hamlet(), 1), there = at_first_house(other, 1)
-  for keys in ["=", down, down] { expect here.press(keys) == there.press(keys) }
+  for keys in ["=", "a", "k becomes c before i or e\r", "am becomes w\r", "\t{down}"] {
+    expect here.press(keys) == there.press(keys)
+  }
 }
 
 test "every example can be picked, in the word list's order, and shows the plain model's steps" {
@@ -164,4 +168,123 @@ test "the slate hides the whole page in a large window, and warns of a small one
 test "the name's cursor doesn't show through the slate" {
   var player = at_first_house(hamlet(), 1)
   expect player.frame("ma").cursor is not none and player.frame("=").cursor is none
+}
+
+test "a line can be added and edited, and claims no house" {
+  var player = at_slate(1, 1)
+  empty = player.see("")
+  expect empty.lines.is_empty() and empty.count == "2 of 5 examples fit"
+
+  broad = player.see("ak becomes c\r")
+  expect broad.lines == ["1.* k becomes c"] and broad.count == "3 of 5 examples fit"
+  expect broad.misfits()
+    == ["✗ kuyur → kuyur but the lines give cuyur", "✗ kekaim → kekaim but the lines give cecaim"]
+
+  narrow = player.see("e before i\r")
+  expect narrow.lines == ["1.* k becomes c before i"] and narrow.count == "5 of 5 examples fit"
+  expect not player.press("").contains("ciska") and player.state.game.tally().claimed == 0
+}
+
+test "each kind of setting is tried as a real change would be" {
+  (village, line, count, misfit) = each(
+    (
+      1,
+      "k becomes c before a",
+      "1 of 5 examples fits",
+      "✗ kekaim → kekaim but the lines give kecaim",
+    ),
+    (
+      1,
+      "k becomes c before a vowel",
+      "3 of 5 examples fit",
+      "✗ kuyur → kuyur but the lines give cuyur",
+    ),
+    (
+      1,
+      "k becomes c at the start and before i",
+      "4 of 5 examples fit",
+      "✗ rakir → racir but the lines give rakir",
+    ),
+  )
+
+  var player = at_slate(village, 1)
+  sight = player.see("a{line}\r")
+  expect sight.count == count and sight.misfits().has(misfit)
+}
+
+test "a line is taken in any case and spacing, typed or pasted" {
+  line = "B,D,G  becomes P,T,K at the end"
+  var player = at_slate(2, 1)
+  sight = player.see("A{each(line, "\x1b[200~{line}\n\x1b[201~")}\r")
+  expect sight.lines == ["1.* B,D,G becomes P,T,K at the end"]
+  expect sight.count == "5 of 5 examples fit"
+}
+
+test "a refused line stays to be corrected, and Esc abandons it" {
+  (line, reason) = each(
+    ("b, d become p at the end", "unequal length"),
+    ("k, k become c, g", "k is changed twice"),
+    ("k turns c", `not "turns c"`),
+    ("k becomes c before i{" or i".repeat(10)}x", "up to 70 characters"),
+  )
+
+  var player = at_slate(1, 1)
+  before = player.see("")
+  refused = player.see("a{line}\r")
+  expect refused.message.contains(reason) and refused.count == "2 of 5 examples fit"
+  expect player.state.slate_visit?.draft?.text == line
+    and refused.lines[0].ends_with(line.last_bytes(60).trim())
+  expect player.see(escape) == before
+
+  _ = player.see("a{line}\r")
+  kept = player.see("{clear}k becomes c\r")
+  expect kept.lines == ["1.* k becomes c"] and kept.message == before.message
+  expect player.see("e{clear}{line}\r").message.contains(reason)
+  expect player.see(escape) == kept
+}
+
+test "the longest refusal is shown in full" {
+  var player = at_first_house(hamlet(), 1)
+  rest = each("x".repeat(60), "xxxxxxxxxxxxxxxxxxx ".repeat(3).trim() + "x")
+  expect player.see("=ak is lost {rest}\r").message.ends_with("not \"{rest}\".")
+}
+
+test "a line of the notebook can't be edited, and a word can lose every letter" {
+  var player = at_slate(1, 2)
+  sight = player.see("e")
+  expect sight.lines == ["1. k becomes c before i"] and sight.count == "5 of 11 examples fit"
+  expect sight.message.starts_with("Line 1 is from the notebook")
+
+  lossy = player.see("ab, f, i are lost\r")
+  expect lossy.count == "1 of 11 examples fits"
+  expect lossy.misfits().has("✗ bifi → bife but the lines give (nothing)")
+  expect player.steps_of("kiwifa") == ["ciwifa by line 1", "cwa by line 2"]
+  expect player.steps_of("bifi") == ["(nothing) by line 2"]
+}
+
+test "my lines stay from house to house, cost me nothing, and go on the next street" {
+  var player = at_first_house(excavate(1), 1)
+  sight = player.see("cis=ak becomes c before i\rak becomes c after i\r")
+  expect sight.lines.size == 2 and sight.count == "5 of 5 examples fit"
+  expect player.press(escape).contains("║  kiska  ║  →  cis ")
+  expect player.press("ka\r").contains("ciska ✓")
+  expect player.state.game.tally() == Tally { claimed: 1, unaided: 1 }
+
+  while player.state.game.sign() != "kikaskib".bytes { _ = player.press(right) }
+  expect player.see("=") == sight
+  _ = player.press(escape)
+  expect player.press("cicascib\r").contains("Nobody answers to cicascib.")
+  expect player.press("{"\x7f".repeat(8)}cikascib\r").contains("cikascib ✓")
+
+  _ = player.press("\r")
+  game = player.state.game
+  _ = player.press("{spell(game.village.modern(game.sign()))}\r\r")
+  expect player.see("=").lines == ["1. k becomes c before i"] and player.state.game.depth == 1
+}
+
+test "the next village starts with a clean slate" {
+  var player = at_first_house(hamlet(), 2)
+  _ = player.press("=ae becomes i\r{escape}")
+  expect player.press("tipo\r\rcima\r\r\r").contains("Village 2")
+  expect player.press("=") == at_slate(2, 1).press("")
 }

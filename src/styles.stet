@@ -6,4 +6,5 @@ pub const strong = Style { bold: true }
 pub const muted = Style { dim: true }
 pub const old_word = Style { color: :yellow }
 pub const modern_word = Style { color: :cyan, bold: true }
+pub const own_line = Style { color: :green }
 pub const warning = Style { color: :red }

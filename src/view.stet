@@ -4,6 +4,7 @@ import extra/tui { Event }
 import ./app { App, is_same_but_for_slate }
 import ./change { max_word_size }
 import ./game { keeps_progress, right_name }
+import ./keys { is_letter_pressed }
 import ./notebook
 import ./picture
 import ./sign_panel
@@ -80,11 +81,6 @@ fn leaving_dialog(edit state: App) {
 
     ui.key_help()
   })
-}
-
-// A capital counts too, as it does in a name.
-fn is_letter_pressed(letter: Char, help: Str) -> Bool {
-  ui.is_pressed(:char(letter), help: help) or ui.is_pressed(:char(letter.upper_ascii()))
 }
 
 fn header(state: App) {
