@@ -53,6 +53,22 @@ fn commands(edit slate: Slate, edit visit: Visit) {
   if is_letter_pressed('e') and visit.may_alter(slate) {
     visit.write(Draft { at: visit.line, text: slate.lines[visit.line].text })
   }
+
+  if is_letter_pressed('x') and visit.may_alter(slate) {
+    slate.delete(visit.line)
+    visit = Visit { line: visit.line }
+  }
+
+  if is_letter_pressed('u') and visit.may_alter(slate) { move_line(edit slate, edit visit, -1) }
+  if is_letter_pressed('d') and visit.may_alter(slate) { move_line(edit slate, edit visit, 1) }
+}
+
+// A line stops at the top or the bottom.
+fn move_line(edit slate: Slate, edit visit: Visit, rows: i8) {
+  to = visit.line + rows
+  if to < 0 or to >= slate.lines.size { return }
+  slate.move(visit.line, to)
+  visit = Visit { line: to }
 }
 
 // Whether the picked line is the player's own. If it isn't, the player is told.
@@ -186,5 +202,5 @@ fn message(visit: Visit) {
 
 fn key_help(visit: Visit) -> Str {
   if visit.draft is not none { return "Enter keep the line  Esc abandon it" }
-  "a add  e edit  ↑↓ pick  Tab next list  Esc back"
+  "a add  e edit  x delete  u move up  d down  ↑↓ pick  Tab next list  Esc back"
 }

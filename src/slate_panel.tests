@@ -1,6 +1,6 @@
 // Works the slate from the keyboard, and reads its screen.
 import ./app { App }
-import ./change { becomes, one_of }
+import ./change { Change, becomes, one_of }
 import ./excavate { Number, StreetNumber, excavate }
 import ./fixtures { hamlet, street_of }
 import ./game { Tally }
@@ -8,6 +8,7 @@ import ./model
 import ./player { Player }
 import ./village { Village }
 
+const up = "\x1b[A"
 const down = "\x1b[B"
 const right = "\x1b[C"
 const escape = "\x1b"
@@ -69,6 +70,11 @@ fn Player.steps_of(edit self, word: Str) -> List<Text> {
   }
 
   panic("{word} can't be picked")
+}
+
+fn model_steps(rules: [Change], word: [u8]) -> List<Text> {
+  model.used(rules, word)
+    .map(turn => "{spell(model.evolve(rules[..turn + 1], word))} by line {turn + 1}")
 }
 
 test "the slate starts with the notebook's lines, and lists the misfits first" {
@@ -146,12 +152,9 @@ test "every example can be picked, in the word list's order, and shows the plain
       if misfits.has(word) { "✗ {pair} but the lines give {outcome}" } else { "✓ {pair}" }
     )
 
-    taken = model.used(notebook, word).map(turn => {
-      "{spell(model.evolve(notebook[..turn + 1], word))} by line {turn + 1}"
-    })
-
     expect sight.steps[0] == "Steps of {spell(word)}"
-    expect sight.steps[1..].filter(step => step != "No line alters it.") == taken
+    expect sight.steps[1..].filter(step => step != "No line alters it.")
+      == model_steps(notebook, word)
     sight = player.see(down)
   }
 }
@@ -170,7 +173,7 @@ test "the name's cursor doesn't show through the slate" {
   expect player.frame("ma").cursor is not none and player.frame("=").cursor is none
 }
 
-test "a line can be added and edited, and claims no house" {
+test "a line can be added, edited and deleted, and claims no house" {
   var player = at_slate(1, 1)
   empty = player.see("")
   expect empty.lines.is_empty() and empty.count == "2 of 5 examples fit"
@@ -183,6 +186,8 @@ test "a line can be added and edited, and claims no house" {
   narrow = player.see("e before i\r")
   expect narrow.lines == ["1.* k becomes c before i"] and narrow.count == "5 of 5 examples fit"
   expect not player.press("").contains("ciska") and player.state.game.tally().claimed == 0
+  expect player.see("x") == empty
+  expect player.see(each("e", "x", "u", "d")).message.starts_with("There's no line yet.")
 }
 
 test "each kind of setting is tried as a real change would be" {
@@ -249,9 +254,9 @@ test "the longest refusal is shown in full" {
   expect player.see("=ak is lost {rest}\r").message.ends_with("not \"{rest}\".")
 }
 
-test "a line of the notebook can't be edited, and a word can lose every letter" {
+test "a line of the notebook can't be altered, and a word can lose every letter" {
   var player = at_slate(1, 2)
-  sight = player.see("e")
+  sight = player.see(each("e", "x", "u", "d"))
   expect sight.lines == ["1. k becomes c before i"] and sight.count == "5 of 11 examples fit"
   expect sight.message.starts_with("Line 1 is from the notebook")
 
@@ -287,4 +292,113 @@ test "the next village starts with a clean slate" {
   _ = player.press("=ae becomes i\r{escape}")
   expect player.press("tipo\r\rcima\r\r\r").contains("Village 2")
   expect player.press("=") == at_slate(2, 1).press("")
+}
+
+test "moving a line above one of the notebook's lets it feed that one" {
+  var player = at_slate(1, 3)
+  notebook = player.see("")
+  expect notebook.lines.size == 3 and notebook.count == "13 of 16 examples fit"
+  expect notebook.misfits().map(row => row.words().get(1) else "") == ["raukem", "senair", "fenkat"]
+
+  last = player.see("ae becomes i before m or n\r")
+  expect last.count == "15 of 16 examples fit"
+  expect last.misfits() == ["✗ raukem → raucim but the lines give raukim"]
+  expect player.see("d") == last
+
+  moved = player.see("u")
+  expect moved.lines[2..] == ["3.* e becomes i before m or n", "4. k becomes c before i"]
+  expect moved.count == "16 of 16 examples fit"
+  expect player.steps_of("raukem") == ["raukim by line 3", "raucim by line 4"]
+  expect player.see("uuuu").lines[0] == "1.* e becomes i before m or n"
+  expect player.see("ddd") == last
+
+  _ = player.press(escape)
+  page = player.press("\t")
+  expect page.contains("3. k becomes c before i") and not page.contains(each("4.", "m or n"))
+}
+
+test "the fullest slate has all its lines in view, with the count and four examples" {
+  var player = at_slate(1, 6)
+  notebook = player.see("")
+  expect notebook.lines.size == 7 and notebook.count == "28 of 33 examples fit"
+
+  full = player.see("{"az becomes x\r".repeat(5)}al becomes n before a consonant\r")
+  expect full.count == "32 of 33 examples fit"
+  expect full.misfits() == ["✗ telpu → tinpu but the lines give tenpu"]
+
+  seventh = player.see("a")
+  expect seventh.message.starts_with("You can have up to 6 lines") and seventh.lines == full.lines
+  for sight in [full, seventh, player.see("e"), player.see("?\r"), player.see(escape)] {
+    expect sight.lines.size == 13 and sight.count == full.count and sight.examples.size == 4
+  }
+
+  moved = player.see("u".repeat(10))
+  expect moved.lines[2] == "3.* l becomes n before a consonant"
+  expect moved.count == "33 of 33 examples fit"
+  expect player.steps_of("telpu") == ["tenpu by line 3", "tinpu by line 4"]
+}
+
+test "lines of 70 characters are shown whole, and every example and step can be reached" {
+  var player = at_slate(1, 6)
+  line = "a, e, i, o, u, b, d, g, l, m, n become e, i, o, u, a, d, g, b, m, n, l"
+  full = player.see("a{line}\r".repeat(6))
+  expect line.size == 70 and full.lines[12] == "13.* {line}"
+  expect player.see("e").lines == full.lines and player.see(escape) == full
+
+  theory = player.state.slate.theory()
+  for trial in player.state.slate.trials() {
+    word = trial.example.word
+    var seen = player.steps_of(spell(word))
+    _ = player.press("\t")
+    for _ in 0..13 {
+      for step in player.see(down).steps[1..] { seen.push_unique(step) }
+    }
+
+    expect seen == model_steps(theory, word) and seen.size >= 6
+    _ = player.press("\t")
+  }
+}
+
+test "the keys act on the picked line, which a deletion leaves on the slate" {
+  var player = at_first_house(hamlet(), 2)
+  _ = player.press("=ao becomes u\rae becomes i\ram is lost\r")
+  expect player.see("{up}X").lines[1..] == ["2.* o becomes u", "3.* m is lost"]
+  expect player.see("xU").lines == ["1.* o becomes u", "2. k becomes c before i"]
+  expect player.see("\t{down}E at the end\r").lines[0] == "1.* o becomes u at the end"
+}
+
+test "after an alteration, the first example is picked again" {
+  var player = at_slate(1, 6)
+  expect player.see("az becomes x\r\t{down.repeat(32)}").misfits().is_empty()
+  sight = player.see(each("u", "x", "e\r", "az is lost\r"))
+  expect sight.misfits().size == 5 and sight.steps[0] == "Steps of tilge"
+}
+
+type Stroke = key(u8) | line(u8) | special(u8) | resize(u8, u8)
+
+const specials = ["\r", "\t", "\x1b[Z", up, down, right, "\x1b[D", "\x7f", clear, escape]
+
+test "nothing on the slate, at any size, alters the game or the notebook's line" (
+  strokes: List<Stroke>,
+) {
+  var player = at_first_house(hamlet(), 2)
+  page = player.press("?tip")
+  before = player.state
+  for stroke in strokes.first_items(40) {
+    if player.state.slate_visit is none { _ = player.press("=") }
+    match stroke {
+      :key(choice) => player.session.send_keys(spell(["aexudo?=y"[choice % 9]]))
+      :line(choice) => player.session.send_keys("a{Char("ekmo"[choice % 4])} becomes i\r")
+      :special(choice) => player.session.send_keys(specials[choice % specials.size])
+      :resize(columns, rows) => player.session.resize((columns, rows / 4))
+    }
+
+    _ = player.press("")
+    expect player.state.game == before.game and not player.session.has_quit()
+    expect player.state.slate.lines.filter(line => not line.is_own) == before.slate.lines
+  }
+
+  player.session.resize((80, 24))
+  while player.state.slate_visit is not none { _ = player.press(escape) }
+  expect player.press("") == page
 }
