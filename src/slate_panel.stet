@@ -173,12 +173,16 @@ fn trial_row(trial: Trial) {
 
 fn steps(slate: Slate, word: [u8], takes_focus: Bool) {
   taken = history.steps(slate.theory(), word)
-  ui.column(width: :fill, () => {
-    ui.label("Steps of {form(word)}", style: styles.strong)
-    if taken.is_empty() { return ui.label("No line alters it.", style: styles.muted) }
 
-    // The name changes with the word, so that another word's steps start at their top.
-    _ = ui.scroll_list("steps of {form(word)}", taken.size, takes_focus: takes_focus, at => {
+  // The name changes with the word, so that another word's steps start at their top.
+  name = "steps of {form(word)}"
+  ui.column(width: :fill, () => {
+    ui.label(
+      "Steps of {form(word)}",
+      style: if ui.has_focus(name) { styles.focused } else { styles.strong },
+    )
+    if taken.is_empty() { return ui.label("No line alters it.", style: styles.muted) }
+    _ = ui.scroll_list(name, taken.size, takes_focus: takes_focus, at => {
       ui.label("{form(taken[at].form)} by line {taken[at].turn + 1}")
     })
   })

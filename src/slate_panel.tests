@@ -1,4 +1,5 @@
 // Works the slate from the keyboard, and reads its screen.
+import extra/term_ui { highlighted_text }
 import ./app { App }
 import ./change { Change, becomes, one_of }
 import ./excavate { Number, StreetNumber, excavate }
@@ -365,6 +366,14 @@ test "the keys act on the picked line, which a deletion leaves on the slate" {
   expect player.see("{up}X").lines[1..] == ["2.* o becomes u", "3.* m is lost"]
   expect player.see("xU").lines == ["1.* o becomes u", "2. k becomes c before i"]
   expect player.see("\t{down}E at the end\r").lines[0] == "1.* o becomes u at the end"
+}
+
+test "Tab goes round the lines, the examples and the steps, and shows which has the arrows" {
+  var player = at_first_house(hamlet(), 2)
+  _ = player.press("=ae becomes i\r")
+  for marked in ["✗ kesu → cisu but the lines give kisu", "Steps of kesu", "2.* e becomes i"] {
+    expect squeezed(highlighted_text(player.frame("\t"))) == marked
+  }
 }
 
 test "after an alteration, the first example is picked again" {

@@ -3,6 +3,7 @@ import extra/tui { Style }
 
 pub const plain = Style {}
 pub const strong = Style { bold: true }
+pub const focused = Style { bold: true, reverse: true }
 pub const muted = Style { dim: true }
 pub const old_word = Style { color: :yellow }
 pub const modern_word = Style { color: :cyan, bold: true }

@@ -38,8 +38,7 @@ pub fn show(edit state: App) {
     margins = (max(columns - max_columns, 0) / 2, max(rows - max_rows, 0) / 2)
     ui.column(height: :fill, padding: margins, () => page(state, columns, rows))
 
-    // The page is still drawn under the slate, so that its word list stays where it was scrolled
-    // to.
+    // The page is still drawn under the slate, so that its word list keeps its place.
     show_slate(edit state, columns - 2 * margins.0, rows - 2 * margins.1)
   })
 
