@@ -57,6 +57,9 @@ fn prompt(game: Game, home: story.Home) {
       ui.text(home.waiting)
       ui.label("")
       ui.text("Type the name as it's said today.", style: styles.muted)
+      if game.depth == 0 {
+        ui.text("Press = to try out a theory on your slate.", style: styles.muted)
+      }
     }
     :examples => {
       ui.text("This name went through {steps.size.with_noun("change", "changes")}. Compare:")

@@ -109,6 +109,14 @@ test "the slate opens on a street that has an unclaimed house, and nowhere else"
   before = player.press(keys)
   after = player.press("=")
   expect after.contains("examples fit") == opens and (opens or after == before)
+  expect before.contains("= slate") == opens
+}
+
+test "each house of the first street mentions the slate" {
+  var player = at_first_house(hamlet(), 1, each((80, 24), (68, 23)))
+  for _ in 0..3 {
+    expect player.look(right).contains("Press = to try out a theory on your slate.")
+  }
 }
 
 test "Esc returns to just where the player was" {

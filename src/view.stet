@@ -63,13 +63,13 @@ fn page(state: App, columns: Size, rows: Size) {
     header(state)
   }
 
-  is_tall = rows >= tall_screen
+  (is_tall, is_wide) = (rows >= tall_screen, columns >= wide_screen)
   ui.row(height: :fill, () => {
-    if columns >= wide_screen { valley(state) }
+    if is_wide { valley(state) }
     ui.column(width: :fill, () => scene(state, is_tall))
   })
 
-  ui.label(key_help(state, is_tall), style: styles.muted)
+  ui.label(key_help(state, is_tall, is_wide), style: styles.muted)
 }
 
 fn leaving_dialog(edit state: App) {
@@ -211,7 +211,7 @@ pub fn typing_the_name_claims_the_house(take state: App) -> Bool {
   state.game.here().is_claimed
 }
 
-fn key_help(state: App, is_tall: Bool) -> Text {
+fn key_help(state: App, is_tall: Bool, is_wide: Bool) -> Text {
   keys = match state.scene {
     :opening => return " Enter begin  Esc leave"
     :arrival => "Enter go to the houses"
@@ -228,5 +228,7 @@ fn key_help(state: App, is_tall: Bool) -> Text {
     "↑↓ scroll  Tab notebook"
   }
 
-  " {keys}  {pages}  Esc leave"
+  // A narrow screen has no room for another key.
+  slate = if is_wide and state.can_open_slate() { "  = slate" } else { "" }
+  " {keys}{slate}  {pages}  Esc leave"
 }

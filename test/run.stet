@@ -1,5 +1,5 @@
 // Plays the built program, PROGRAM, on a terminal of its own: every house of the first village, by
-// following the last hint.
+// following the last hint, and the fullest slate on its last street.
 import exec
 import net
 import settings
@@ -26,6 +26,17 @@ fn hinted_name(screen: tui.Pane) -> Text {
   panel.cut_text("Type the last").0.words().last() else panic("there's no hint")
 }
 
+// Adds six of the longest lines to the seven of the notebook, and then finds the missing change.
+fn fill_slate(terminal: net.Conn, edit screen: tui.Pane) {
+  line = "a, e, i, o, u, b, d, g, l, m, n become e, i, o, u, a, d, g, b, m, n, l"
+  press(terminal, edit screen, "=", "28 of 33 examples fit")
+  press(terminal, edit screen, "a{line}\r".repeat(6) + "a", "You can have up to 6 lines")
+  wait_for(terminal, edit screen, "13.* {line}")
+  press(terminal, edit screen, "xxxxxxal becomes n before a consonant\r", "32 of 33 examples fit")
+  press(terminal, edit screen, "uuuuu", "33 of 33 examples fit")
+  press(terminal, edit screen, "\x1b", "Enter go to the houses")
+}
+
 fn main() {
   program = settings.program("PROGRAM") else panic("PROGRAM isn't set")
   options = exec.Start {
@@ -40,8 +51,9 @@ fn main() {
   terminal = Exec.stream(child, :input) else panic("it has no terminal")
   var screen = tui.Pane.new(80, 24, 0)
   wait_for(terminal, edit screen, "The drought")
-  for houses in [3, 4, 4, 4, 3, 3] {
+  for depth, houses in [3, 4, 4, 4, 3, 3] {
     press(terminal, edit screen, "\r", "Enter go to the houses")
+    if depth == 5 { fill_slate(terminal, edit screen) }
     for _ in 0..houses {
       press(terminal, edit screen, "\r", "Enter call")
       press(terminal, edit screen, "???", "Type the last of these.")
