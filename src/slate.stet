@@ -71,7 +71,6 @@ pub fn Slate.move(edit self, from: Size, to: Size) {
 // An example, and what the slate's lines make of its old form.
 pub data Trial { example: Pair, outcome: Word, fits: Bool }
 
-// The misfits come first.
 pub fn Slate.trials(self) -> List<Trial> {
   spec lines = @theory()
 
@@ -81,16 +80,18 @@ pub fn Slate.trials(self) -> List<Trial> {
       and trial.fits == (trial.outcome == trial.example.modern)
   }
 
-  // No example is left out or counted twice.
-  claim result.size == @examples.size
   claim result.count(trial => trial.fits)
     == @examples.count(example => descendant(lines, example.word) == example.modern)
 
+  // Each example is there once. The misfits come first, and both kinds keep their order.
+  claim result.map(trial => trial.example)
+    == @examples.filter(example => descendant(lines, example.word) != example.modern)
+      + @examples.filter(example => descendant(lines, example.word) == example.modern)
+
   theory = @theory()
-  tried = @examples.map(example => {
+  misfits = @examples.filter(example => not example.fits(theory))
+  (misfits + @examples.filter(example => example.fits(theory))).map(example => {
     outcome = history.modern(theory, example.word)
     Trial { example, outcome, fits: outcome == example.modern }
   })
-
-  tried.filter(trial => not trial.fits) + tried.filter(trial => trial.fits)
 }

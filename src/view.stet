@@ -178,6 +178,13 @@ fn handle(edit state: App, event: Event) -> Bool {
   // Opening the slate changes nothing else.
   claim if event is :key(:char('='), :plain) { is_same_but_for_slate(before, state) }
 
+  // The slate stays as it is all along a street, and has none of the player's lines on the next.
+  claim if moves_away or state.game.depth != before.game.depth {
+    every line in state.slate.lines { not line.is_own }
+  } else {
+    identical(state.slate, before.slate)
+  }
+
   match event {
     :key(:char('?'), :plain) => state.ask_for_hint()
     :key(:char('='), :plain) => state.open_slate()
