@@ -47,7 +47,7 @@ None.
   modern one may be hard to say, but has no such piece.
 - `--street` counts the higher streets as claimed, and shows their examples and notes.
 - A name is at most nine letters. Other characters are ignored, and so is pasted text.
-- Capitals count as small letters, in a name and in the question on leaving.
+- Capitals count as small letters, in a name, in the question on leaving and in the slate's keys.
 - Wrong names cost nothing but the final count of names found at the first call with no hint. That
   count covers only the houses claimed in this run.
 - A wrong name stays to be corrected. If likely wrong theories explain it, the game points to the
@@ -56,7 +56,8 @@ None.
 - The first hint has a line for each of the sign's changes, with an example of each letter that the
   change alters in the sign.
 - After a wrong name, `?` brings back the last hint before it gives the next.
-- Under 80 columns the picture is left out. From 32 rows, the notebook is always in view.
+- Under 80 columns the picture is left out, and so is `=` from the row of keys, though it still
+  works. From 32 rows, the notebook is always in view.
 - A small window gets a warning, and the game still plays, even with no room for an example.
 - Ctrl-C leaves without asking, and exits with 130.
 - The slate opens on arriving at a street and at any of its houses, until they're all claimed. It
@@ -65,4 +66,5 @@ None.
   not cut short. A line can be pasted, and is kept in my own words.
 - A slate line may use any letter from a to z, even one that the village doesn't have, and may turn
   a letter into itself.
+- A seventh line of my own is refused as soon as I ask to add it, before I've typed it.
 - After each alteration, the slate picks the first example, so that the misfits are in view.

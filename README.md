@@ -22,7 +22,33 @@ Use a window of at least 80 by 24. Nothing is saved, but on leaving, the game pr
 | ↑ ↓ | Scroll the examples |
 | Tab | Switch between the examples and the notebook of changes from finished streets |
 | ? | Get a hint: first the examples to compare, then the changes, then the answer |
+| = | Open the slate, while your street has an unclaimed house |
 | Esc | Leave |
+
+## The slate
+The slate tries your theory on every example above water. It starts with the notebook's changes, which you can't alter. You can add up to six lines of your own, marked `*`, and put them anywhere among the rest. Each example goes through the lines from top to bottom, and those that don't come out as their modern forms are listed first.
+
+     3.  k becomes c before i
+     4.* e becomes i before m or n
+    15 of 16 examples fit                            Steps of raukem
+    ✗ raukem → raucim  but the lines give raukim     raukim by line 4
+    ✓ tele   → tele
+
+Using it is neither a hint nor a call. It never works out a sign, and a wrong theory can fit too. Your lines stay from house to house, and are gone on the next street.
+
+| Key | What it does |
+|-|-|
+| a | Add a line at the end. Enter keeps it, and Esc abandons it |
+| e, x | Edit or delete the picked line |
+| u, d | Move it up or down |
+| ↑ ↓ | Pick a line or an example, or scroll the example's steps |
+| Tab | Go between the lines, the examples and the steps |
+| Esc | Go back to where you were |
+
+A line is in the notebook's words, and has up to 70 characters. Capitals and extra spaces don't matter.
+- It starts like "k becomes c", "b, d become p, t", "h is lost" or "m, n are lost".
+- Then comes "everywhere" (or nothing), "between vowels", a left side, a right side, or left "and" right.
+- A left side is "at the start" or "after X", and a right side is "at the end" or "before X". X is "a vowel", "a consonant", a letter, or letters joined by "or".
 
 ## What's proved
 - The modern form of a word is what's left after the village's changes, in their one order. A change treats each letter by that letter and its two neighbors alone. It never lengthens a word, or alters one that has none of its letters.
@@ -33,8 +59,12 @@ Use a window of at least 80 by 24. Nothing is saved, but on leaving, the game pr
 - A house's hint moves on only when you press `?` there, one step at a time.
 - The hints are made from exactly the changes that the sign needs, in order. The first hint's examples are above water, and they show each of those changes, on the same letters as in the sign.
 - When a wrong name is said to be the old one, or to begin rightly, that's so. An example that it's answered with is above water.
+- On the slate, an example fits exactly when its lines' changes, in order, turn the old form into the modern one. Each of the slate's examples is listed once, with the misfits first. Reading a line's words as a change is only tested.
+- A fresh slate has just the changes that the notebook lists, and only examples that are above water, with their true modern forms.
+- Adding, editing, deleting or moving a line leaves the notebook's lines and their order alone, and you never have more than six of your own. No key outside the slate alters it until the next street or village, where your lines are gone.
+- Opening the slate and working on it alter nothing else: not the language, a house, a hint, the final count or the name that you're typing.
 
-The proofs about keys start at the function that's handed a key, and those about hints and wrong names end at the functions that work out the facts. Reading the terminal, the question on leaving, passing those facts to the screen, and all drawing and wording are only tested.
+The proofs about keys start at the function that's handed a key, and those about hints, wrong names and the slate end at the functions that work out the facts. Reading the terminal, the question on leaving, passing those facts to the screen, and all drawing and wording are only tested.
 
 ## What's checked whenever a village is made
 A village that fails one of these checks is thrown away, and another is drawn.
@@ -53,13 +83,16 @@ A village that fails one of these checks is thrown away, and another is drawn.
 - That words are easy to say, and have none of a list of rude pieces. No such list is complete.
 - That the arrows reach every example above water, at 80 by 24 and two other sizes.
 - That the hints, the notebook and the reasons for a wrong name are true as they're drawn, and that the example for a wrong name refutes the simple theories behind it, if any one example does. These tests read the screens of whole villages.
+- That the slate accepts every sentence that the notebook can show, with the same meaning, and refuses what's outside its grammar.
+- That the slate has every example above water, in the word list's order, that its keys do what they say, and that its count and steps are true as they're drawn. At 80 by 24, all its lines are in view, and every example and step can be reached.
+- That the slate gives nothing away. Its code is handed only the notebook and the examples, and its screen is compared across houses, hints, and two villages that differ only in what's hidden.
 
 The tests make villages 1 to 32 and a few others. They read the first hint in all 32, and the other screens in the first four to twelve.
 
 ## The code
 | In src/ | What it has |
 |-|-|
-| change, history, wording | Sound changes, their order, and their English |
+| change, history, wording, reading | Sound changes, their order, and their English, written and read |
 | lineage, lexicon, rivals, theories, excavate | Making a village from its number |
-| village, game, advice | The fairness rule, the player's progress, and help |
-| app, view, sign_panel, word_list, notebook, picture, styles, story | The screen, the keys and the prose |
+| village, game, advice, slate | The fairness rule, the player's progress, help, and trying a theory |
+| app, view, keys, sign_panel, slate_panel, word_list, notebook, picture, styles, story | The screen, the keys and the prose |
