@@ -32,7 +32,6 @@ The slate tries your theory on every example above water. It starts with the not
      4.* e becomes i before m or n
     15 of 16 examples fit                            Steps of raukem
     ✗ raukem → raucim  but the lines give raukim     raukim by line 4
-    ✓ tele   → tele
 
 Using it is neither a hint nor a call. It never works out a sign, and a wrong theory can fit too. Your lines stay from house to house, and are gone on the next street.
 
