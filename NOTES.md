@@ -1,7 +1,15 @@
 # Notes
 
 ## Open questions about the spec
-None.
+- With `--hard`, what should a street do if its last example is needed? The ticket has every street
+  leave it out, but on nearly half of all streets that would break rule 2 or rule 7:
+  - Without geda, village 8's first street asks for g becoming j, which no example has shown.
+  - Without rakir, "k becomes c at the start and before i" fits all of village 1's first street, and
+    misnames kukisa.
+
+  The ticket doesn't lift those rules, so such a street keeps all its examples, and about one
+  village in 200, such as 247, loses none. It could lose another example instead, where one can be
+  spared, or the rules could give way in hard mode.
 
 ## Rules that must always hold
 1. Every word that I see went through the same changes in the same order, with no exceptions.
@@ -21,6 +29,9 @@ None.
    the examples above water. It never works out a sign, or calls a theory right.
 10. Nothing that I do on the slate alters the language, the notebook, a house, a hint or my final
     count.
+11. Without `--hard`, a village has all its examples. With it, it has the same changes, signs,
+    modern names, story and notebook, and all the rules above still hold.
+12. The game never shows or counts an example that isn't in my word list.
 
 ## Other rules
 - A number always gives the same village, and every village keeps its words from one version to the
@@ -68,3 +79,8 @@ None.
   a letter into itself.
 - A seventh line of my own is refused as soon as I ask to add it, before I've typed it.
 - After each alteration, the slate picks the first example, so that the misfits are in view.
+- With `--hard`, a street leaves out its last example unless rule 2 or rule 7 would then fail, on
+  that street or a deeper one. The streets are decided from the top down, so if only one of two
+  examples can be spared, the higher one goes. `--street` makes no difference to which.
+- With `--hard`, a theory that's outside rule 7 may have lost the one example that refuted it. Its
+  wrong name is then told how much of its start was right.
