@@ -60,7 +60,7 @@ fn objections(game: Game, name: [u8]) -> List<Objection> {
   claim every each in result { is_example(game.uncovered(), each.example) }
 
   sign = game.sign()
-  known = shown_turns(game, game.uncovered()).map(turn => game.village.history[turn])
+  known = game.village.shown_turns(game.uncovered()).map(turn => game.village.history[turn])
   likely = rivals.of(known).filter(rival => rival.predicts(sign, name))
   guesses = rivals.first_guesses(known).filter(guess => history.modern(guess, sign) == name)
   examples_of(game.uncovered()).filter_map(example => {
@@ -125,7 +125,7 @@ fn clues_to(game: Game, turn: Size) -> List<Word> {
 // the player to find.
 pub fn settled_turns(game: Game) -> List<Size> {
   finished = if game.is_street_home() { game.depth + 1 } else { game.depth }
-  shown_turns(game, game.uncovered()[..finished])
+  game.village.shown_turns(game.uncovered()[..finished])
 }
 
 // The slate as it is before the player has written on it.
@@ -140,17 +140,6 @@ pub fn fresh_slate(game: Game) -> Slate {
     settled_turns(game).map(turn => game.village.history[turn]),
     examples_of(game.uncovered()).map(word => Pair { word, modern: game.village.modern(word) }),
   )
-}
-
-// The turns of the changes that these streets' examples show, in order.
-fn shown_turns(game: Game, streets: [Street]) -> List<Size> {
-  examples = examples_of(streets)
-  var turns = List<Size>()
-  for turn in 0..game.village.history.size {
-    if examples.any(word => history.shows(game.village.history, word, turn)) { turns.push(turn) }
-  }
-
-  turns
 }
 
 fn shared_start(one: [u8], other: [u8]) -> Size {

@@ -25,7 +25,7 @@ test "any other name is told how far it was right" {
 
 test "a change that's still under water plays no part" {
   game = game_at("maki")
-  expect shown_turns(game, game.uncovered()) == [1]
+  expect game.village.shown_turns(game.uncovered()) == [1]
 }
 
 test "the clues show each change that the sign needs, in order, from any street above water" {

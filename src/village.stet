@@ -99,3 +99,14 @@ pub fn Village.modern(self, word: [u8]) -> Word {
 
   history.modern(@history, word)
 }
+
+// The turns of the changes that these streets' examples show, in order.
+pub fn Village.shown_turns(self, streets: [Street]) -> List<Size> {
+  examples = streets.flat_map(street => street.examples)
+  var turns = List<Size>()
+  for turn in 0..@history.size {
+    if examples.any(word => history.shows(@history, word, turn)) { turns.push(turn) }
+  }
+
+  turns
+}
