@@ -1,15 +1,15 @@
 # Notes
 
 ## Open questions about the spec
-- With `--hard`, what should a street do if its last example is needed? The ticket has every street
-  leave it out, but on nearly half of all streets that would break rule 2 or rule 7:
-  - Without geda, village 8's first street asks for g becoming j, which no example has shown.
-  - Without rakir, "k becomes c at the start and before i" fits all of village 1's first street, and
-    misnames kukisa.
-
-  The ticket doesn't lift those rules, so such a street keeps all its examples, and about one
-  village in 200, such as 247, loses none. It could lose another example instead, where one can be
-  spared, or the rules could give way in hard mode.
+- With `--hard`, what should happen when a sign needs an example that the ticket leaves out? The
+  ticket doesn't lift rules 2 and 7, so for now they win, and the game departs from it in two ways:
+  - A street keeps its last example if its own signs need it. Without geda, village 8's first street
+    would ask for g becoming j, which nothing has shown. Without rakir, "k becomes c at the start
+    and before i" would fit village 1's first street, and misname kukisa.
+  - An example that was left out comes back if a deeper street needs it. Village 6's satal is gone
+    on street 3, as the ticket's third case asks, and is back from street 4. Without it, "t becomes
+    c before u or a" would fit every example there, and misname tatosau. Never leaving such an
+    example out would be simpler, but would go against that case.
 
 ## Rules that must always hold
 1. Every word that I see went through the same changes in the same order, with no exceptions.
@@ -79,8 +79,8 @@
   a letter into itself.
 - A seventh line of my own is refused as soon as I ask to add it, before I've typed it.
 - After each alteration, the slate picks the first example, so that the misfits are in view.
-- With `--hard`, a street leaves out its last example unless rule 2 or rule 7 would then fail, on
-  that street or a deeper one. The streets are decided from the top down, so if only one of two
-  examples can be spared, the higher one goes. `--street` makes no difference to which.
+- With `--hard`, a street's last example is left out until I reach a street where rule 2 or rule 7
+  would fail without it. From there on it's in its usual place, with its usual meaning, and nothing
+  announces it. If either of two examples would do, the higher street's stays out.
 - With `--hard`, a theory that's outside rule 7 may have lost the one example that refuted it. Its
   wrong name is then told how much of its start was right.
