@@ -60,8 +60,8 @@ pub fn Game.new(take village: Village, depth: Size = 0) -> Game {
 
 fn empty_houses(street: Street) -> List<House> { List.filled(street.signs.size, House {}) }
 
-// The streets whose examples the player can see.
-pub fn Game.uncovered(self) -> [Street] { @village.streets[..@depth + 1] }
+// The streets that are above water, with just the examples that the player can see.
+pub fn Game.uncovered(self) -> List<Street> { @village.uncovered(@depth) }
 
 // The old name that the player is being asked about.
 pub fn Game.sign(self) -> Word {

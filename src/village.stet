@@ -4,7 +4,18 @@ import ./change { Case, Change, Word, max_word_size }
 import ./history { cases, descendant, is_case_shown, shows_case }
 
 // An example is shown beside its modern form. A sign's modern form is for the player to find.
-pub data Street { examples: List<Word>, signs: List<Word> }
+pub data Street {
+  examples: List<Word>,
+  signs: List<Word>,
+  // The last example is left out until the player reaches this depth, which may be past the bottom.
+  last_shown_from: Size = 0,
+}
+
+// The street's examples, as a player at this depth has them.
+pub fn Street.examples_at(self, depth: Int) -> [Word] {
+  is_whole = depth >= @last_shown_from or @examples.is_empty()
+  if is_whole { @examples } else { @examples[..@examples.size - 1] }
+}
 
 // The streets go from the highest to the deepest.
 pub type Village { pub readonly history: List<Change>, pub readonly streets: List<Street> }
@@ -25,8 +36,9 @@ pub spec fn is_taught(
   case: Case,
 ) -> Bool {
   any higher in 0..streets.size {
-    higher <= depth
-      and any example in streets[higher].examples { is_case_shown(history, example, turn, case) }
+    higher <= depth and any example in streets[higher].examples_at(depth) {
+      is_case_shown(history, example, turn, case)
+    }
   }
 }
 
@@ -63,7 +75,7 @@ fn teaches(history: [Change], streets: [Street], depth: Size, turn: Size, case: 
   claim result == is_taught(history, streets, depth, turn, case)
 
   for higher in 0..depth + 1 {
-    for example in streets[higher].examples {
+    for example in streets[higher].examples_at(depth) {
       if shows_case(history, example, turn, case) { return true }
     }
   }
@@ -98,6 +110,17 @@ pub fn Village.modern(self, word: [u8]) -> Word {
   claim result == descendant(@history, word)
 
   history.modern(@history, word)
+}
+
+// The streets that are above water at this depth, without the examples that are left out there.
+pub fn Village.uncovered(self, depth: Size) -> List<Street> {
+  require depth < @streets.size
+  claim result.size == depth + 1
+  claim every at, street in result { street.examples == @streets[at].examples_at(depth) }
+
+  @streets[..depth + 1].map(street => {
+    Street { examples: street.examples_at(depth), signs: street.signs }
+  })
 }
 
 // The turns of the changes that these streets' examples show, in order.
