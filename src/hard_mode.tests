@@ -1,0 +1,108 @@
+import ./change { becomes, one_of, spell }
+import ./excavate { excavate }
+import ./fixtures { street_of }
+import ./model
+import ./solver
+import ./village { Street }
+
+fn examples_of(streets: [Street]) -> List<Word> { streets.flat_map(street => street.examples) }
+
+// The examples that a player lacks on each street, from the top down.
+fn left_out(full: Village) -> List<Text> {
+  thin = thinned(full)
+  List.filled_by(full.streets.size, depth => {
+    kept = examples_of(thin.uncovered(depth))
+    gone = examples_of(full.streets[..depth + 1]).filter(word => not kept.has(word))
+    gone.map(word => spell(word)).join(" ")
+  })
+}
+
+test "each street's last example is gone for the whole village, where no sign needs it" {
+  expect left_out(excavate(50))[5] == "bausud diwi iyofo godona lirsi aulen"
+  expect left_out(excavate(90))[5] == "ewatig sufai asaudo wapur burse duken"
+  expect left_out(excavate(101))[5] == "tarugi wata ibikai sutu hinpit fahumi"
+}
+
+// Without satal, "t becomes c before u or a" would fit on the fourth street, and misname tatosau.
+test "village 6 does without satal until its fourth street" {
+  expect left_out(excavate(6)) == [
+    "bihel",
+    "bihel hutebi",
+    "bihel hutebi satal",
+    "bihel hutebi maitus",
+    "bihel hutebi maitus fauked",
+    "bihel hutebi maitus fauked asauya",
+  ]
+}
+
+test "the first streets of villages 1 and 8 need rakir and geda, and keep them" {
+  expect left_out(excavate(each(1, 8)))[0] == ""
+}
+
+test "an example comes back if it's the only one of a letter that changes in a deeper sign" {
+  (sign, expected) = each(("weg", "uwu"), ("wed", "tag uwu"))
+  made = Village.of(
+    [becomes("bdg", "ptk", right: :edge), becomes("w", "v")],
+    [
+      street_of(["bab", "dod", "obobdub", "sed", "tag"], ["mab"]),
+      street_of(["wew", "swa", "owl", "uwu"], [sign]),
+    ],
+  ) else panic("it's fair")
+
+  expect left_out(made) == ["tag", expected]
+}
+
+test "an example stays if it's all that stands between a wrong theory and a wrong name" {
+  (sign, expected) = each(("maki", ""), ("kilu", "soki"))
+  street = street_of(["kira", "kano", "soki"], [sign])
+  made = Village.of([becomes("k", "c", right: one_of("i"))], [street]) else panic("it's fair")
+  expect left_out(made) == [expected]
+}
+
+fn turns_used(village: Village, streets: Size) -> List<Size> {
+  words = examples_of(village.streets[..streets])
+  Set.of(words.flat_map(word => model.used(village.history, word))).keys().sorted()
+}
+
+// Rules 2 and 7 of NOTES.md, as the plain model and the solver see them, given just these examples.
+fn is_solvable(full: Village, depth: Size, examples: [Word]) -> Bool {
+  (rules, signs) = (full.history, full.streets[depth].signs)
+  if not signs.all(sign => model.prepares_for(rules, examples, sign)) { return false }
+
+  notebook = turns_used(full, depth).map(turn => rules[turn])
+  new_changes = turns_used(full, depth + 1).size - notebook.size
+  seen = examples.reversed().map(word => (word, model.evolve(rules, word)))
+  solver.readings(notebook, new_changes, seen, signs).keys()
+    == [signs.map(sign => model.evolve(rules, sign))]
+}
+
+test "a solver can name every sign, and needs each last example on the street where it appears" {
+  set_time_limit(300s)
+  full = excavate(each(List.filled_by(32, i => i + 1) + [Int.max_value()]))
+  thin = thinned(full)
+  var earlier = List<Word>()
+  for depth in 0..full.streets.size {
+    examples = examples_of(thin.uncovered(depth))
+    expect is_solvable(full, depth, examples)
+    expect earlier.all(word => examples.has(word))
+    for street in full.streets[..depth + 1] {
+      last = street.examples[street.examples.size - 1]
+      if examples.has(last) and not earlier.has(last) {
+        expect not is_solvable(full, depth, examples.filter(word => word != last))
+      }
+    }
+
+    earlier = examples
+  }
+}
+
+test "each street still shows the same changes, so its story and its notes stay true" {
+  set_time_limit(120s)
+  full = excavate(each(1..=32))
+  thin = thinned(full)
+  for depth in 0..full.streets.size {
+    for count in [depth, depth + 1] {
+      expect thin.shown_turns(thin.uncovered(depth)[..count]) == turns_used(full, count)
+    }
+  }
+}
