@@ -3,6 +3,7 @@ import ./advice { Review }
 import ./change { Word, max_word_size }
 import ./excavate { Number, excavate }
 import ./game { Game, keeps_progress, right_name }
+import ./hard_mode
 import ./picture { Weather }
 import ./slate { Slate }
 import ./slate_panel { Visit }
@@ -16,6 +17,7 @@ pub data Miss { name: Word, review: Review }
 // The view can change the player's progress only by these methods, so it can't go round the claims.
 pub type App {
   pub readonly number: Number,
+  pub readonly is_hard: Bool,
   pub readonly scene: Scene = :opening,
   pub readonly game: Game,
   pub readonly typed: Word = [],
@@ -34,6 +36,9 @@ pub type App {
     old @scene is :closing or (@number == old @number and keeps_progress(old @game, @game))
   }
 
+  // The mode lasts for the whole run, from village to village.
+  claim every method { @is_hard == old @is_hard }
+
   // The game never says that nobody answers to the right name.
   claim if @miss is some(miss) { miss.name != right_name(@game) }
 
@@ -42,10 +47,20 @@ pub spec fn is_same_but_for_slate(before: App, after: App) -> Bool {
 }
 
 // The opening is only for a player who starts at the top.
-pub fn App.new(number: Number, take village: Village, depth: Size = 0) -> App {
-  game = Game.new(village, depth)
+pub fn App.new(
+  number: Number,
+  take village: Village,
+  depth: Size = 0,
+  is_hard: Bool = false,
+) -> App {
+  claim result.is_hard == is_hard
+  claim hard_mode.is_same_village(result.game.village, old village)
+  claim is_hard or identical(result.game.village, old village)
+
+  game = Game.new(if is_hard { hard_mode.thinned(village) } else { village }, depth)
   App {
     number,
+    is_hard,
     slate: advice.fresh_slate(game),
     game,
     scene: if depth == 0 { :opening } else { :arrival },
@@ -105,7 +120,10 @@ pub fn App.proceed(edit self) {
     :opening => @scene = :arrival
     :arrival => @scene = :house
     :house => if @is_asking() { @call_out() } else { @leave_house() }
-    :closing => self = App { ..App.new(@next_number(), excavate(@next_number())), scene: :arrival }
+    :closing => {
+      next = @next_number()
+      self = App { ..App.new(next, excavate(next), is_hard: @is_hard), scene: :arrival }
+    }
   }
 }
 

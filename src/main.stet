@@ -14,6 +14,7 @@ import ./view
 data Options {
   village: Number = 1,       // which village to play; each has a language of its own
   street: StreetNumber = 1,  // the street to start at, from 1 to 6
+  hard: Bool,                // leave out each street's last example, until a sign needs it
 }
 
 Options is cli.Cli
@@ -38,13 +39,14 @@ fn run_on_screen(edit state: App) -> ui.Ending {
 
 fn main() -> u8 {
   options = cli.read<Options>("drowned-village") catch e { return cli.report(e) }
-  var state = App.new(options.village, excavate(options.village), options.street - 1)
+  var state = App.new(options.village, excavate(options.village), options.street - 1, options.hard)
   ending = run_on_screen(edit state) catch e {
     return io.report(1, "drowned-village: can't use the terminal: {e}")
   }
 
   (village, street) = state.bookmark()
-  Console.print("To carry on, run it with --village {village} --street {street}")
+  mode = if state.is_hard { " --hard" } else { "" }
+  Console.print("To carry on, run it with --village {village} --street {street}{mode}")
 
   match ending {
     :quit => 0

@@ -46,6 +46,26 @@ test "the options choose the village and the street" {
   expect Stdout.out.contains(each("The Old Ford", "--village 7 --street 6"))
 }
 
+test "the options that bring the player back end in --hard just if it was given" {
+  run_as_written()
+  (given, printed) = each(
+    ("--village 6", "--village 6 --street 1"),
+    ("--hard --village 6 --street 3", "--village 6 --street 3 --hard"),
+    ("--hard", "--village 1 --street 1 --hard"),
+  )
+
+  Env.arguments = given.words().map(word => Text() + word)
+  Stdin.after(1s, "\x03")
+  _ = main()
+  expect Stdout.out.ends_with("To carry on, run it with {printed}\n")
+  expect Stdout.out.contains("· hard") == given.contains("--hard")
+}
+
+test "--hard takes no value" {
+  Env.arguments = each("--hard=yes", "--hard=true", "--hard 1").words().map(word => Text() + word)
+  expect main() == 2 and Terminal.mode is :normal
+}
+
 test "a village or a street that doesn't exist is refused" {
   Env.arguments = [each("--village=0", "--village=x", "--street=0", "--street=7")]
   expect main() == 2 and Terminal.mode is :normal

@@ -84,13 +84,18 @@ fn leaving_dialog(edit state: App) {
 
 fn header(state: App) {
   game = state.game
+  title = "Names From the Drowned Village"
+  place = "Village {state.number} · street {game.depth + 1} of {game.village.streets.size}"
   ui.row(padding: (1, 0), () => {
-    ui.label("Names From the Drowned Village", style: styles.strong)
-    ui.spacer()
-    ui.label(
-      "Village {state.number} · street {game.depth + 1} of {game.village.streets.size}",
-      style: styles.muted,
-    )
+    if state.is_hard {
+      // If a long number leaves too little room, it's the title that's cut, and not the mode.
+      ui.label(title, style: styles.strong, width: :fill)
+      ui.label(" {place} · hard", style: styles.muted)
+    } else {
+      ui.label(title, style: styles.strong)
+      ui.spacer()
+      ui.label(place, style: styles.muted)
+    }
   })
 }
 
@@ -174,6 +179,9 @@ fn handle(edit state: App, event: Event) -> Bool {
       house.hint == before.game.houses[at].hint
     }
   }
+
+  // No key switches the mode.
+  claim state.is_hard == before.is_hard
 
   // Opening the slate changes nothing else.
   claim if event is :key(:char('='), :plain) { is_same_but_for_slate(before, state) }

@@ -136,6 +136,12 @@ test "a player who comes back has the higher streets' examples and notes" {
   expect player.press("\t").contains("1. k becomes c before i")
 }
 
+test "the top row ends in the mode, even after the longest number" {
+  number = each(6, Int.max_value())
+  var player = Player(App.new(number, hamlet(), is_hard: true), each((80, 24), (68, 23)))
+  expect player.press("").lines()[0].trim().ends_with(" Village {number} · street 1 of 2 · hard")
+}
+
 test "a small window says so, and the game still plays" {
   var player = Player(App.new(1, hamlet()), (50, 18))
   expect player.press("\r\rmaci\r").contains(each("Best in a window of", "maci ✓"))
