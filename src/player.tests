@@ -51,6 +51,17 @@ pub fn Player.look(edit self, keys: Str) -> Text {
   screen
 }
 
+// Presses the key until the list stops moving, and returns each pair that was in view on the way.
+pub fn Player.scroll(edit self, key: Str) -> Set<(Word, Word)> {
+  var seen = Set<(Word, Word)>(), screen = @look("")
+  loop {
+    seen.extend(read_pairs(screen))
+    next = @look(key)
+    if next == screen { return seen }
+    screen = next
+  }
+}
+
 // What's written under the sign, with its lines joined.
 pub fn read_message(screen: Str) -> Text {
   lines = panel_lines(screen)[3..sign_panel.height - 2]
@@ -59,6 +70,11 @@ pub fn read_message(screen: Str) -> Text {
 
 // The examples of the player's street and the higher ones, with the model's modern forms.
 pub fn examples_above_water(game: Game) -> Set<(Word, Word)> {
-  words = game.village.streets[..game.depth + 1].flat_map(street => street.examples)
+  var words = List<Word>()
+  for street in game.village.streets[..game.depth + 1] {
+    words.extend(street.examples)
+    if game.depth < street.last_shown_from { _ = words.pop() }
+  }
+
   Set.of(words.map(word => (word, model.evolve(game.village.history, word))))
 }

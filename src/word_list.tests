@@ -1,21 +1,9 @@
-import ./change { Word }
 import ./excavate { excavate }
 import ./model
 import ./player { Player, examples_above_water, read_pairs }
 
 const up = "\x1b[A"
 const down = "\x1b[B"
-
-// Presses the key until the list stops moving, and returns each pair that was in view on the way.
-fn Player.scroll(edit self, key: Str) -> Set<(Word, Word)> {
-  var seen = Set<(Word, Word)>(), screen = @look("")
-  loop {
-    seen.extend(read_pairs(screen))
-    next = @look(key)
-    if next == screen { return seen }
-    screen = next
-  }
-}
 
 test "the arrows reach every example above water and no other, on each street of a whole game" {
   set_time_limit(120s)

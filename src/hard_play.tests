@@ -1,0 +1,143 @@
+// Plays in hard mode, and compares its screens with those of the usual game.
+import ./app { App }
+import ./change { letters, spell }
+import ./excavate { Number, StreetNumber, excavate }
+import ./model
+import ./player { Player, examples_above_water, pairs_in, panel_lines, read_message, read_pairs }
+import ./story
+
+const up = "\x1b[A"
+const down = "\x1b[B"
+const right = "\x1b[C"
+const escape = "\x1b"
+
+fn at_first_house(number: Number, street: StreetNumber, is_hard: Bool) -> Player {
+  var player = Player(App.new(number, excavate(number), street - 1, is_hard))
+  _ = player.look(if street == 1 { "\r\r" } else { "\r" })
+  player
+}
+
+fn top_row(screen: Str) -> Str { screen.lines()[0].trim() }
+
+// Each row of the word list, from top to bottom, with each run of spaces as one.
+fn Player.word_list(edit self) -> List<Text> {
+  _ = @scroll(up)
+  var rows = List<Text>(), screen = ""
+  while @look("") != screen {
+    screen = @look("")
+    below = screen.cut_text("Words, old → modern").1 else panic("there's no word list")
+    for row in panel_lines(below) { rows.push_unique(row.words().list().join(" ")) }
+    _ = @look(down)
+  }
+
+  rows.filter(row => not row.is_empty())
+}
+
+// What the slate shows after these keys. It's then closed again.
+fn Player.slate_after(edit self, keys: Str) -> Text {
+  screen = @look("={keys}")
+  _ = @look(escape)
+  screen
+}
+
+test "village 6's first street has four examples in hard mode" {
+  var player = at_first_house(6, 1, is_hard: true)
+  expect top_row(player.look("")).ends_with(" Village 6 · street 1 of 6 · hard")
+  expect player.word_list() == [
+    "Ridge Road",
+    "wanen → wanen hill yaihet → yaihat wind",
+    "teleti → teleti sheep pakehe → pakeha stone",
+  ]
+
+  expect player.slate_after("").contains(" 2 of 4 examples fit")
+  expect player.slate_after("ae becomes a after h\r").contains(" 4 of 4 examples fit")
+  expect player.look("nehas\r").contains("║  nehes  ║  →  nehas ✓")
+}
+
+test "without hard mode, it has five" {
+  var player = at_first_house(6, 1, is_hard: false)
+  expect top_row(player.look("")).ends_with(" Village 6 · street 1 of 6")
+  expect read_pairs(player.look(""))[4] == (letters("bihel"), letters("bihal"))
+  expect player.slate_after("").contains(" 2 of 5 examples fit")
+}
+
+test "village 6's third street lacks satal, hutebi and bihel, and its fourth has satal back" {
+  var third = at_first_house(6, 3, is_hard: true), fourth = at_first_house(6, 4, is_hard: true)
+  expect pairs_in(third.word_list().join(" ")).map(pair => spell(pair.0)).join(" ")
+    == "sewesi sirawi yausai gesnir hiyupa buhahi hubat uraud dehul uraug wanen yaihet teleti pakehe"
+  expect third.slate_after("").contains(" 12 of 14 examples fit")
+  expect panel_lines(third.look("\t")).filter(row => row.get(1) == '.')
+    == ["1. h is lost at the start", "2. u becomes o before l or r", "3. e becomes a after h"]
+  expect fourth.word_list().has("satal → hatal scale")
+}
+
+test "a wrong name isn't answered with an example that's left out" {
+  (number, street, sign, name, gone) =
+    each((90, 3, "gigago", "gigag", "asaudo → asaut"), (101, 2, "wasagi", "waraji", "wata → "))
+  is_hard = each(false, true)
+  var player = at_first_house(number, street, is_hard)
+  while not player.look("").contains("║  {sign}  ║") { _ = player.look(right) }
+
+  message = read_message(player.look("{name}\r"))
+  [example] = pairs_in(message) else panic("it said {message}")
+  expect player.scroll(down).has(example)
+  expect message.contains("Look again at {gone}") == not is_hard
+  expect player.word_list().any(row => row.contains(gone)) == not is_hard
+}
+
+// Names every house of the street at the first call, and returns the notebook that's then in view.
+fn Player.claim_street(edit self) -> List<Text> {
+  game = @state.game
+  signs = game.village.streets[game.depth].signs
+  names = signs.map(sign => spell(model.evolve(game.village.history, sign)))
+  screen = @look(names.join("\r\r") + "\r")
+  panel_lines(screen.cut_text("Notebook").1 else panic("there's no notebook"))
+}
+
+test "village 50 is played to its end in hard mode, and village 51 is hard too" {
+  var hard = at_first_house(50, 1, is_hard: true), usual = at_first_house(50, 1, is_hard: false)
+  for depth, count in ["1 of 4", "4 of 10", "10 of 14", "14 of 19", "20 of 23", "24 of 28"] {
+    if depth > 0 { _ = (hard.look("\r\r"), usual.look("\r\r")) }
+    expect hard.slate_after("").contains(" {count} examples fit")
+    expect hard.claim_street() == usual.claim_street()
+  }
+
+  expect hard.look("\r").contains("You had 21 of 21 names")
+  expect top_row(hard.look("\r")).ends_with(" Village 51 · street 1 of 6 · hard")
+  expect hard.state.game == at_first_house(51, 1, is_hard: true).state.game
+}
+
+test "playing down to a street gives the same examples as starting there, with their meanings" {
+  set_time_limit(120s)
+  number = each(1, 6, 8)
+  var walker = at_first_house(number, 1, is_hard: true)
+  for street in 1..=6 {
+    if street > 1 { _ = walker.look("\r\r") }
+    var starter = at_first_house(number, street, is_hard: true)
+    var usual = at_first_house(number, street, is_hard: false)
+    (rows, usual_rows) = (walker.word_list(), usual.word_list())
+    expect rows == starter.word_list() and walker.slate_after("") == starter.slate_after("")
+    expect rows.all(row => usual_rows.any(whole => whole.starts_with(row)))
+
+    listed = pairs_in(rows.join(" "))
+    expect Set.of(listed) == examples_above_water(walker.state.game)
+    expect walker.state.slate.examples.map(pair => (pair.word, pair.modern)) == listed
+    _ = walker.claim_street()
+  }
+}
+
+// Villages 5 and 8 have a sign whose change shows only in a street's last example.
+test "the first hint has only examples from the word list, and the other hints are as usual" {
+  set_time_limit(120s)
+  (number, street) = (each(101, 5, 6, 8), each(1..=6))
+  var hard = at_first_house(number, street, is_hard: true)
+  var usual = at_first_house(number, street, is_hard: false)
+  listed = hard.scroll(down)
+  for _ in story.places[street - 1].homes {
+    clues = pairs_in(read_message(hard.look("?")))
+    expect not clues.is_empty() and clues.all(clue => listed.has(clue))
+    expect read_message(hard.look("?")) == read_message(usual.look("??"))
+    expect read_message(hard.look("?")) == read_message(usual.look("?"))
+    _ = (hard.look(right), usual.look(right))
+  }
+}
