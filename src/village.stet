@@ -13,8 +13,16 @@ pub data Street {
 
 // The street's examples, as a player at this depth has them.
 pub fn Street.examples_at(self, depth: Int) -> [Word] {
+  // Only the last can be missing. The others keep their places, and so their meanings.
+  claim @examples.size - 1 <= result.size <= @examples.size and result == @examples[..result.size]
+
   is_whole = depth >= @last_shown_from or @examples.is_empty()
   if is_whole { @examples } else { @examples[..@examples.size - 1] }
+}
+
+pub proof fn a_seen_example_stays(street: Street, depth: Int, deeper: Int) {
+  require depth <= deeper
+  claim every example in street.examples_at(depth) { street.examples_at(deeper).has(example) }
 }
 
 // The streets go from the highest to the deepest.
