@@ -10,6 +10,7 @@ fn expect_good_puzzle(made: Village) {
   var seen = Set<Size>(), moderns = Set<Word>()
   for street in made.streets {
     expect min_examples <= street.examples.size <= max_examples
+    expect street.examples_at(0) == street.examples
     known_before = seen.size
     for example in street.examples {
       for turn in model.used(rules, example) {

@@ -8,10 +8,10 @@ import ./solver
 import ./village { Village }
 
 // Calls `check` at each of the village's houses, with a player who has just walked up to it.
-fn at_each_house(number: Int, check: fn(edit Player, Word)) {
+fn at_each_house(number: Int, is_hard: Bool = false, check: fn(edit Player, Word)) {
   made = excavate(number)
   for depth, street in made.streets {
-    var player = Player(App.new(number, made, depth))
+    var player = Player(App.new(number, made, depth, is_hard))
     _ = player.look(if depth == 0 { "\r\r" } else { "\r" })
     for sign in street.signs {
       expect player.look("").contains("║  {spell(sign)}  ║")
@@ -181,7 +181,7 @@ fn is_fair_comment(comment: Str, rules: [Change], sign: [u8], name: [u8], exampl
 // name that had lost a letter which no change takes.
 test "all that the game says about a wrong name is true" {
   set_time_limit(300s)
-  at_each_house(each(1..=12), (edit player, sign) => {
+  at_each_house(each(1..=12), is_hard: each(false, true), (edit player, sign) => {
     rules = changes_in_view(player.state.game)
     right = model.evolve(rules, sign)
     for name in wrong_names(rules, sign) {

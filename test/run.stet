@@ -1,8 +1,8 @@
 // Plays the built program, PROGRAM, on a terminal of its own: every house of the first village, by
-// following the last hint, and the fullest slate on its last street.
+// following the last hint, and the fullest slate on its last street. Then, in hard mode, the last
+// street of the village with the largest number.
 import exec
 import net
-import settings
 import tasks
 import extra/tui
 
@@ -37,8 +37,9 @@ fn fill_slate(terminal: net.Conn, edit screen: tui.Pane) {
   press(terminal, edit screen, "\x1b", "Enter go to the houses")
 }
 
-fn main() {
-  program = settings.program("PROGRAM") else panic("PROGRAM isn't set")
+// Runs the command, hands its terminal to `play`, and then leaves. `bookmark` is what it should
+// print.
+fn session<E>(command: exec.Command, bookmark: Str, play: fn(net.Conn, edit tui.Pane) fails E) {
   options = exec.Start {
     input: :terminal,
     output: :terminal,
@@ -47,25 +48,49 @@ fn main() {
     input_permit: exec.any_input(),
   }
 
-  :started(child) = exec.start(program, options) else panic("it didn't start")
+  :started(child) = exec.start(command, options) else panic("it didn't start")
   terminal = Exec.stream(child, :input) else panic("it has no terminal")
   var screen = tui.Pane.new(80, 24, 0)
-  wait_for(terminal, edit screen, "The drought")
-  for depth, houses in [3, 4, 4, 4, 3, 3] {
-    press(terminal, edit screen, "\r", "Enter go to the houses")
-    if depth == 5 { fill_slate(terminal, edit screen) }
-    for _ in 0..houses {
-      press(terminal, edit screen, "\r", "Enter call")
-      press(terminal, edit screen, "???", "Type the last of these.")
-      press(terminal, edit screen, "{hinted_name(screen)}\r", "Enter go on")
-    }
-  }
-
-  press(terminal, edit screen, "\r", "Everyone is home")
+  play(terminal, edit screen)
   press(terminal, edit screen, "\x1b", "Leave the village?")
-  press(terminal, edit screen, "y", "--village 2 --street 1")
+  press(terminal, edit screen, "y", bookmark)
 
   // Read to the end, since it can't end while the terminal's buffer is full.
   while tasks.limit_waits(10s, () => terminal.next()) is not none {}
   if not exec.wait_for_end(child) is :exited(0) { panic("it didn't end cleanly") }
+}
+
+fn claim_houses(terminal: net.Conn, edit screen: tui.Pane, houses: Int) {
+  for _ in 0..houses {
+    press(terminal, edit screen, "\r", "Enter call")
+    press(terminal, edit screen, "???", "Type the last of these.")
+    press(terminal, edit screen, "{hinted_name(screen)}\r", "Enter go on")
+  }
+}
+
+fn main() {
+  program = Env.get("PROGRAM") else panic("PROGRAM isn't set")
+  session("{program}", "--village 2 --street 1", (terminal, edit screen) => {
+    wait_for(terminal, edit screen, "The drought")
+    for depth, houses in [3, 4, 4, 4, 3, 3] {
+      press(terminal, edit screen, "\r", "Enter go to the houses")
+      if depth == 5 { fill_slate(terminal, edit screen) }
+      claim_houses(terminal, edit screen, houses)
+    }
+
+    press(terminal, edit screen, "\r", "Everyone is home")
+  })
+
+  last_street: exec.Command = "{program} --hard --village 9223372036854775807 --street 6"
+  session(last_street, "--village 1 --street 1 --hard", (terminal, edit screen) => {
+    wait_for(terminal, edit screen, "Village 9223372036854775807 · street 6 of 6 · hard")
+    claim_houses(terminal, edit screen, 3)
+    press(terminal, edit screen, "\r", "Everyone is home")
+    press(terminal, edit screen, "\r", "Village 1 · street 1 of 6 · hard")
+  })
+
+  help = exec.output("{program} --help", timeout: 20s)
+  if not help.contains("--hard       leave out each street's last example") {
+    panic("it said {help}")
+  }
 }
