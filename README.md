@@ -11,6 +11,7 @@ A village has 21 houses on six streets, and eight sound changes. Each street bri
     stet build -o tmp/drowned-village
     tmp/drowned-village                          # village 1
     tmp/drowned-village --village 7 --street 3   # another language, from its third street
+    tmp/drowned-village --village 6 --hard       # with fewer examples
 
 Use a window of at least 80 by 24. Nothing is saved, but on leaving, the game prints the options that bring you back to your street.
 
@@ -24,6 +25,14 @@ Use a window of at least 80 by 24. Nothing is saved, but on leaving, the game pr
 | ? | Get a hint: first the examples to compare, then the changes, then the answer |
 | = | Open the slate, while your street has an unclaimed house |
 | Esc | Leave |
+
+## Hard mode
+With `--hard`, each street leaves out its last example. It's then not in the word list, on the slate, in a hint or in the answer to a wrong name. The changes, signs, names, story and notebook are the same. The top row ends in "· hard", and the mode carries on to the next village, and into the options that bring you back.
+
+The puzzle stays fair, so an example is left out only until a sign needs it, to show a change or to rule out a wrong theory. In villages 1 to 4,000:
+- 54% of streets lose their last example for the whole village. In villages 50, 90 and 101, all six do.
+- 45% keep it, since their own signs need it. Village 1's first street is one, and in 17 villages, such as 53, all six are.
+- The rest get it back on a deeper street, as village 6 gets satal back on its fourth.
 
 ## The slate
 The slate tries your theory on every example above water. It starts with the notebook's changes, which you can't alter. You can add up to six lines of your own, marked `*`, and put them anywhere among the rest. Each example goes through the lines from top to bottom, and those that don't come out as their modern forms are listed first.
@@ -50,6 +59,7 @@ A line is in the notebook's words, and has up to 70 characters. Capitals and ext
 - A left side is "at the start" or "after X", and a right side is "at the end" or "before X". X is "a vowel", "a consonant", a letter, or letters joined by "or".
 
 ## What's proved
+An example that hard mode is leaving out doesn't count as an example here, or as above water.
 - The modern form of a word is what's left after the village's changes, in their one order. A change treats each letter by that letter and its two neighbors alone. It never lengthens a word, or alters one that has none of its letters.
 - Each change that the sign in front of you needs shows in an example on your street or a higher one. If a change covers several letters, or names several neighbors, the example has the same ones as the sign.
 - Typing a sign's modern name and pressing Enter claims that house. No other key or name claims any, and the modern name is never called wrong.
@@ -62,6 +72,7 @@ A line is in the notebook's words, and has up to 70 characters. Capitals and ext
 - A fresh slate has just the changes that the notebook lists, and only examples that are above water, with their true modern forms.
 - Adding, editing, deleting or moving a line leaves the notebook's lines and their order alone, and you never have more than six of your own. No key outside the slate alters it until the next street or village, where your lines are gone.
 - Opening the slate and working on it alter nothing else: not the language, a house, a hint, the final count or the name that you're typing.
+- With `--hard`, a village has the same changes and signs, and so the same modern names. Only a street's last example can be missing, the others keep their order, and one that you've seen stays on deeper streets. Without it, the village is played just as it was made. No key switches the mode, even at the ending. Which examples are left out, and that any are, is only tested.
 
 The proofs about keys start at the function that's handed a key, and those about hints, wrong names and the slate end at the functions that work out the facts. Reading the terminal, the question on leaving, passing those facts to the screen, and all drawing and wording are only tested.
 
@@ -74,6 +85,8 @@ A village that fails one of these checks is thrown away, and another is drawn.
 
   Other theories can still fit and give a wrong name: one with more changes, one with a setting such as "on either side of i" or "at the end or before a consonant", or one that goes against the notebook and is wrong in two ways. NOTES.md has examples.
 
+Hard mode repeats the first check, and the second for the first kind of theory, on each street where it would leave an example out. If either fails, the example is shown. It doesn't keep one just to refute the second kind.
+
 ## What's only tested
 - That a change picks out the right neighbors, such as a vowel or the end of the word, and that its letters and named neighbors are told apart. The claims share that code, so it's compared with a plain model.
 - That ← and → reach every house, that `?` gives a hint at all, the count of names found at the first call, and the options that are printed on leaving.
@@ -85,13 +98,14 @@ A village that fails one of these checks is thrown away, and another is drawn.
 - That the slate accepts every sentence that the notebook can show, with the same meaning, and refuses what's outside its grammar.
 - That the slate has every example above water, in the word list's order, that its keys do what they say, and that its count and steps are true as they're drawn. At 80 by 24, all its lines are in view, and every example and step can be reached.
 - That the slate gives nothing away. Its code is handed only the notebook and the examples, and its screen is compared across houses, hints, and two villages that differ only in what's hidden.
+- That in hard mode the solver still finds just the true names, and that a last example appears only on a street that can't do without it. Also that the notebook and the second and third hints are as usual, that the word list and the slate have the same examples however you reach a street, and that nothing is left out without `--hard`.
 
-The tests make villages 1 to 32 and a few others. They read the first hint in all 32, and the other screens in the first four to twelve.
+The tests make villages 1 to 32 and a few others. They read the first hint in all 32, and the other screens in the first four to twelve. In hard mode, they read the answers to wrong names in the first twelve, and the other screens in a few.
 
 ## The code
 | In src/ | What it has |
 |-|-|
 | change, history, wording, reading | Sound changes, their order, and their English, written and read |
-| lineage, lexicon, rivals, theories, excavate | Making a village from its number |
+| lineage, lexicon, rivals, theories, excavate, hard_mode | Making a village from its number, and choosing the examples to leave out |
 | village, game, advice, slate | The fairness rule, the player's progress, help, and trying a theory |
 | app, view, keys, sign_panel, slate_panel, word_list, notebook, picture, styles, story | The screen, the keys and the prose |
