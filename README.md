@@ -59,42 +59,44 @@ A line is in the notebook's words, and has up to 70 characters. Capitals and ext
 - A left side is "at the start" or "after X", and a right side is "at the end" or "before X". X is "a vowel", "a consonant", a letter, or letters joined by "or".
 
 ## What's proved
-An example that hard mode is leaving out doesn't count as an example here, or as above water.
+An example is "above water" if it's on your street or a higher one, and hard mode isn't leaving it out.
 - The modern form of a word is what's left after the village's changes, in their one order. A change treats each letter by that letter and its two neighbors alone. It never lengthens a word, or alters one that has none of its letters.
-- Each change that the sign in front of you needs shows in an example on your street or a higher one. If a change covers several letters, or names several neighbors, the example has the same ones as the sign.
+- Each change that the sign in front of you needs shows in an example above water. If a change covers several letters, or names several neighbors, the example has the same ones as the sign.
 - Typing a sign's modern name and pressing Enter claims that house. No other key or name claims any, and the modern name is never called wrong.
 - No key takes a claim away or alters a claimed house, on your street or one that you've passed, until Enter at the ending starts the next village. The final count has every house that you claimed.
 - You go down only when every house on your street is claimed, and then Enter takes you on. The ending waits for the last street. `--street` can start you lower.
 - A house's hint moves on only when you press `?` there, one step at a time.
-- The hints are made from exactly the changes that the sign needs, in order. The first hint's examples are above water, and they show each of those changes, on the same letters as in the sign.
-- When a wrong name is said to be the old one, or to begin rightly, that's so. An example that it's answered with is above water.
+- The first hint's examples are above water, and between them they show each change that the sign needs, on the same letters as in the sign.
+- The second and third hints are made from exactly the changes that the sign needs, in order.
+- If the game says that your wrong name is the old one, or that it begins rightly, that's true. If it tells you to look again at an example, that example is above water. It may still be one that your theory gets right.
 - On the slate, an example fits exactly when its lines' changes, in order, turn the old form into the modern one. Each of the slate's examples is listed once, with the misfits first. Reading a line's words as a change is only tested.
-- A fresh slate has just the changes that the notebook lists, and only examples that are above water, with their true modern forms.
+- A fresh slate has just the changes that the notebook lists, and only examples that are above water, with their true modern forms. That the notebook lists just the finished streets' changes is only tested.
 - Adding, editing, deleting or moving a line leaves the notebook's lines and their order alone, and you never have more than six of your own. No key outside the slate alters it until the next street or village, where your lines are gone.
 - Opening the slate and working on it alter nothing else: not the language, a house, a hint, the final count or the name that you're typing.
-- With `--hard`, a village has the same changes and signs, and so the same modern names. Only a street's last example can be missing, the others keep their order, and one that you've seen stays on deeper streets. Without it, the village is played just as it was made. No key switches the mode, even at the ending. Which examples are left out, and that any are, is only tested.
+- With `--hard`, a village has the same changes and signs, and so the same modern names. No key switches the mode, even at the ending.
+- Only a street's last example can be missing, the others keep their order, and one that you've seen stays on deeper streets. Which ones are missing with `--hard`, and that none is without it, is only tested.
 
-The proofs about keys start at the function that's handed a key, and those about hints, wrong names and the slate end at the functions that work out the facts. Reading the terminal, the question on leaving, passing those facts to the screen, and all drawing and wording are only tested.
+These proofs cover what the game does once it has a key, and the facts that it works out. Reading the options and the keyboard, the question on leaving, and getting those facts onto the screen in the right words are only tested.
 
 ## What's checked whenever a village is made
 A village that fails one of these checks is thrown away, and another is drawn.
 - No sign needs a change before an example shows it, and each name is one to nine small letters. This check is proved exact, and the proofs above rest on it.
-- The examples settle each sign. This check is only tested. It covers two kinds of theory, each of which has to contradict an example or give the right names anyway:
-  - Those that follow the notebook, and explain the letters that are newly seen to change by no more changes than the street brings. These may be grouped in any way, stand anywhere in the order, and have a setting with at most one condition on each side, such as "between vowels", or with either of two letters on one side, such as "before m or n" (src/theories.stet).
-  - Those that are wrong in one way about any change, even one in the notebook (src/rivals.stet).
+- A theory that fits every example gives the right names, if it's of one of these two kinds. This check is only tested.
+  - It keeps the notebook's changes, and adds no more than the street brings, anywhere in the order. The added changes alter only letters that are first seen to change on this street, and no letter is in two of them. Each has at most one condition on each side, such as "between vowels", or either of two letters on one side, such as "before m or n" (src/theories.stet).
+  - It makes one slip from a list of likely ones, even about a change in the notebook. The slips include leaving a change out, moving it in the order, and mistaking where it applies (src/rivals.stet).
 
-  Other theories can still fit and give a wrong name: one with more changes, one with a setting such as "on either side of i" or "at the end or before a consonant", or one that goes against the notebook and is wrong in two ways. NOTES.md has examples.
+  Other theories can still fit and give a wrong name: one with more changes, one in which two changes alter the same letter, one with a setting such as "on either side of i" or "at the end or before a consonant", or one that goes against the notebook and is wrong in two ways. NOTES.md and REVIEWS.md have examples.
 
 Hard mode repeats the first check, and the second for the first kind of theory, on each street where it would leave an example out. If either fails, the example is shown. It doesn't keep one just to refute the second kind.
 
 ## What's only tested
 - That a change picks out the right neighbors, such as a vowel or the end of the word, and that its letters and named neighbors are told apart. The claims share that code, so it's compared with a plain model.
-- That ← and → reach every house, that `?` gives a hint at all, the count of names found at the first call, and the options that are printed on leaving.
+- That Enter leads from the story to the houses, that ← and → reach every house, that Backspace erases a letter, that `?` gives a hint at all, the count of names found at the first call, and the options that are printed on leaving.
 - That a number yields a village at all, that each street adds the changes that its story tells of, that order plays no part on the first two, and that deep signs need chains of two and three changes.
 - That the examples settle each sign. For the first kind of theory, a separate solver is given only the notebook, the examples and the number of new changes, and has to find just the true names. For the second kind, the test uses the game's own list.
 - That words are easy to say, and have none of a list of rude pieces. No such list is complete.
 - That the arrows reach every example above water, at 80 by 24 and two other sizes.
-- That the hints, the notebook and the reasons for a wrong name are true as they're drawn, and that the example for a wrong name refutes the simple theories behind it, if any one example does. These tests read the screens of whole villages.
+- That the hints, the notebook and the reasons for a wrong name are true as they're drawn, and that the example for a wrong name refutes the simple theories that give that name, if any one example does. These tests read the screens of whole villages.
 - That the slate accepts every sentence that the notebook can show, with the same meaning, and refuses what's outside its grammar.
 - That the slate has every example above water, in the word list's order, that its keys do what they say, and that its count and steps are true as they're drawn. At 80 by 24, all its lines are in view, and every example and step can be reached.
 - That the slate gives nothing away. Its code is handed only the notebook and the examples, and its screen is compared across houses, hints, and two villages that differ only in what's hidden.
