@@ -60,3 +60,47 @@ README.md or NOTES.md names each of these, so they look deliberate.
   village 3958, "what your grandmother called you" is hamas.
 - **Should a very short window refuse to play?** At 80 by 15, a sign is asked about with no example
   in view, under the size warning.
+
+## 2027-01-08, at f7a9c9e (a second look at the same code)
+
+### What I tried
+- 30,000 villages in both modes: 1 to 20,000, and 10,000 spread up to the largest number. I checked
+  each street's number of new changes, that the first hint fits its panel, that its examples show
+  the sign's letters changing, and that no two villages open with the same words.
+- In all of those, a separate search for rule 7's theories in which no letter is altered by two
+  changes. It varies the grouping, results, settings and order together, and found one (the bug).
+- Two whole villages, with every hint and each street's slate, at 99 sizes from 68 by 23 to 131 by
+  44. Nothing was cut off without the size warning.
+- In a real terminal: Ctrl-Z and a resize in the middle of a slate line, four signals, closing the
+  terminal, pipes, NO_COLOR, keypad Enter, pastes of several lines and of 1.2 MB, and the focus and
+  scrolling after the slate and the question on leaving. I found nothing wrong there.
+
+Nothing panicked. The code hasn't changed, so the last review's two bugs still stand.
+
+### Bug
+It was seen in the built program at 80 by 24. It's very rare, and few players would hold the theory.
+
+**Hard mode can leave out an example that rule 7 needs, even if no letter is altered twice.**
+- Input: `--village 2446038264172642653 --street 2 --hard`. Above the notebook's line, put "p, t, k
+  become b, d, y between vowels" and then "y becomes g before e or i". At kegikom, call kejiyom,
+  which is what those lines make of it.
+- Right answer: some example doesn't fit. The theory follows the notebook, has the street's two new
+  changes, alters only letters that have been seen to change, and has settings that rule 7 allows.
+  By rules 7 and 11 of NOTES.md, it can't then fit everything and misname a sign. Without `--hard`,
+  yarod → jarod refutes it.
+- What it did: left yarod out, said "10 of 10 examples fit", and then "Nobody answers to kejiyom."
+  The name is kejigom.
+
+### For the owner to decide
+- **Does rule 7 cover a setting like "after a vowel and before a or u"?** Its words can be read
+  either way, and the slate's own help suggests that very shape. The examples don't rule such
+  theories out: one fits and misnames a sign in 360 of villages 1 to 400. On `--village 1 --street 5`,
+  with "p becomes b after a vowel and before a or u" as line 4, 28 of 28 fit. At garnipi, garnipe is
+  refused with "Look again at ipuma → ibuma", which that line explains.
+- **Does a change count as shown if it only undoes another?** On `--village 1836 --street 5`,
+  sipurfur needs u to become o before r. The only example of that, and so the first hint's, is
+  matora → macora, where o became u and then o again. That meets NOTES.md's reading of rule 2, and
+  the notebook has the change by then, but the hint seems to show only t becoming c. It happens in 7
+  of the 30,000 villages.
+- **More for the list of rude words.** Village 10274's sixth street has the family name penus, and
+  village 10415's has furer.
