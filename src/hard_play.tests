@@ -1,21 +1,14 @@
 // Plays in hard mode, and compares its screens with those of the usual game.
-import ./app { App }
 import ./change { letters, spell }
-import ./excavate { Number, StreetNumber, excavate }
 import ./model
-import ./player { Player, examples_above_water, pairs_in, panel_lines, read_message, read_pairs }
+import ./player {
+  Player, at_first_house, examples_above_water, pairs_in, panel_lines, read_message, read_pairs,
+}
 import ./story
 
 const up = "\x1b[A"
 const down = "\x1b[B"
 const right = "\x1b[C"
-const escape = "\x1b"
-
-fn at_first_house(number: Number, street: StreetNumber, is_hard: Bool) -> Player {
-  var player = Player(App.new(number, excavate(number), street - 1, is_hard))
-  _ = player.look(if street == 1 { "\r\r" } else { "\r" })
-  player
-}
 
 fn top_row(screen: Str) -> Str { screen.lines()[0].trim() }
 
@@ -31,13 +24,6 @@ fn Player.word_list(edit self) -> List<Text> {
   }
 
   rows.filter(row => not row.is_empty())
-}
-
-// What the slate shows after these keys. It's then closed again.
-fn Player.slate_after(edit self, keys: Str) -> Text {
-  screen = @look("={keys}")
-  _ = @look(escape)
-  screen
 }
 
 test "village 6's first street has four examples in hard mode" {
@@ -76,7 +62,7 @@ test "a wrong name isn't answered with an example that's left out" {
     each((90, 3, "gigago", "gigag", "asaudo → asaut"), (101, 2, "wasagi", "waraji", "wata → "))
   is_hard = each(false, true)
   var player = at_first_house(number, street, is_hard)
-  while not player.look("").contains("║  {sign}  ║") { _ = player.look(right) }
+  player.walk_to(sign)
 
   message = read_message(player.look("{name}\r"))
   [example] = pairs_in(message) else panic("it said {message}")

@@ -3,6 +3,7 @@ import extra/term_ui as ui
 import extra/tui { Frame }
 import ./app { App }
 import ./change { Word, letters }
+import ./excavate { Number, StreetNumber, excavate }
 import ./game { Game }
 import ./model
 import ./sign_panel
@@ -12,6 +13,12 @@ pub data Player { state: App, session: ui.Session }
 
 pub fn Player.new(take state: App, size: (Int, Int) = (80, 24)) -> Player {
   Player { state, session: ui.Session.new(size) }
+}
+
+pub fn at_first_house(number: Number, street: StreetNumber, is_hard: Bool) -> Player {
+  var player = Player(App.new(number, excavate(number), street - 1, is_hard))
+  _ = player.look(if street == 1 { "\r\r" } else { "\r" })
+  player
 }
 
 // Types the keys, and returns what's then on the screen.
@@ -49,6 +56,26 @@ pub fn Player.look(edit self, keys: Str) -> Text {
   screen = @press(keys)
   expect not screen.contains("…")  // Nothing is cut off.
   screen
+}
+
+pub fn Player.walk_to(edit self, sign: Str) {
+  for _ in @state.game.houses {
+    if @look("\x1b[C").contains("║  {sign}  ║") { return }
+  }
+
+  panic("the street has no {sign}")
+}
+
+// Presses the keys on the slate, and returns what it then shows. It's closed again afterward.
+pub fn Player.slate_after(edit self, keys: Str) -> Text {
+  screen = @look("={keys}")
+  _ = @look("\x1b")
+  screen
+}
+
+// Adds a line to the slate, and moves it up until it has this number.
+pub fn Player.write_line(edit self, number: Int, line: Str) -> Text {
+  @slate_after("a{line}\r{"u".repeat(@state.slate.lines.size + 1 - number)}")
 }
 
 // Presses the key until the list stops moving, and returns each pair that was in view on the way.

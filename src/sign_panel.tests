@@ -3,7 +3,7 @@ import ./change { Change, Context, Word, becomes, lost, max_word_size }
 import ./excavate { excavate }
 import ./fixtures { street_of }
 import ./model
-import ./player { Player, examples_above_water, pairs_in, read_message }
+import ./player { Player, at_first_house, examples_above_water, pairs_in, read_message }
 import ./solver
 import ./village { Village }
 
@@ -200,4 +200,64 @@ test "all that the game says about a wrong name is true" {
       }
     }
   })
+}
+
+test "garnipe is told how it begins while my line gives it, and else is sent to ipuma" {
+  var player = at_first_house(1, 5, is_hard: false)
+  player.walk_to("garnipi")
+  expect read_message(player.look("garnipe\r")).ends_with("Look again at ipuma → ibuma")
+
+  // The name stays typed, and each call goes by the slate as it then stands.
+  slate = player.write_line(4, "p becomes b after a vowel and before a or u")
+  expect slate.contains("28 of 28 examples fit")
+  expect read_message(player.look("\r")).ends_with("Someone stirs. It does begin with garni.")
+
+  _ = player.slate_after("\x1b[B\x1b[B\x1b[Be\x15p becomes b between vowels\r")
+  expect read_message(player.look("\r")).ends_with("Look again at ipuma → ibuma")
+  expect player.look("\x7f\x7fbe\r").contains("garnibe ✓")
+}
+
+test "bitina is sent to weten, which my line gets wrong, unless hard mode has left that out" {
+  (is_hard, count, answer) = each(
+    (true, "16 of 16", "Someone stirs. It does begin with b."),
+    (false, "17 of 18", "Look again at weten → wetin"),
+  )
+
+  var player = at_first_house(17, 3, is_hard)
+  expect player.write_line(1, "e becomes i before m or n or t").contains("{count} examples fit")
+  player.walk_to("betena")
+  expect player.call_wrongly("bitina").ends_with(answer)
+}
+
+test "fuit is told how it begins, since my line gives it and fits every example" {
+  var player = at_first_house(119, 6, is_hard: false)
+  expect player.write_line(1, "w, n are lost between vowels").contains("33 of 33 examples fit")
+  player.walk_to("pawunit")
+  expect player.call_wrongly("fuit") == "Someone stirs. It does begin with fu."
+  expect player.slate_after("e\x15w is lost between vowels\r").contains("33 of 33 examples fit")
+  expect player.look("funit\r").contains("funit ✓")
+}
+
+test "vavoko and aiuteu, which take two lines of my own, aren't sent to an example either" {
+  var at_baboko = at_first_house(145, 2, is_hard: false)
+  _ = at_baboko.slate_after("ay, b become j, v at the start\rab becomes v between vowels\r")
+  at_baboko.walk_to("baboko")
+  expect at_baboko.call_wrongly("vavoko") == "Even the first letter is different."
+
+  var at_ailtel = at_first_house(4, 3, is_hard: false)
+  _ = at_ailtel.write_line(1, "l becomes u at the end")
+  _ = at_ailtel.write_line(2, "l becomes u before a consonant")
+  at_ailtel.walk_to("ailtel")
+  expect at_ailtel.call_wrongly("aiuteu") == "Someone stirs. It does begin with ai."
+}
+
+test "taide is sent to kogait, which my lines get wrong, unless hard mode has left that out" {
+  (is_hard, answer) =
+    each((true, "Someone stirs. It does begin with taid."), (false, "Look again at kogait → kogai"))
+  var player = at_first_house(250, 4, is_hard)
+  _ = player.write_line(2, "u, t are lost at the end")
+  slate = player.write_line(6, "t is lost at the end")
+  expect slate.contains("19 of 19 examples fit") == is_hard
+  player.walk_to("taidit")
+  expect player.call_wrongly("taide").ends_with(answer)
 }
