@@ -4,6 +4,7 @@ import ./change { Word, max_word_size }
 import ./excavate { Number, excavate }
 import ./game { Game, keeps_progress, right_name }
 import ./hard_mode
+import ./history { descendant }
 import ./picture { Weather }
 import ./slate { Slate }
 import ./slate_panel { Visit }
@@ -44,6 +45,17 @@ pub type App {
 
 pub spec fn is_same_but_for_slate(before: App, after: App) -> Bool {
   identical(after, App { ..before, slate: after.slate, slate_visit: after.slate_visit })
+}
+
+// The player has written a theory that gives the wrong name, and is told to look again at an
+// example that the theory gets right.
+pub spec fn is_misled(state: App) -> Bool {
+  theory = state.slate.theory()
+  state.miss is some(miss)
+    and miss.review is :refuted(_, example)
+    and (any line in state.slate.lines { line.is_own })
+    and descendant(theory, state.game.sign()) == miss.name
+    and descendant(theory, example) == descendant(state.game.village.history, example)
 }
 
 // The opening is only for a player who starts at the top.

@@ -177,6 +177,14 @@ fn is_fair_comment(comment: Str, rules: [Change], sign: [u8], name: [u8], exampl
   }
 }
 
+// What the game should say of how much of the name's start is right.
+fn told_start(name: [u8], right: [u8]) -> Text {
+  if name[0] != right[0] { return "Even the first letter is different." }
+  var start = copy right
+  while not name.starts_with(start) { _ = start.pop() }
+  "Someone stirs. It does begin with {spell(start)}."
+}
+
 // The game once blamed a setting in village 3, where u becomes i everywhere, and in village 2 for a
 // name that had lost a letter which no change takes.
 test "all that the game says about a wrong name is true" {
@@ -191,12 +199,8 @@ test "all that the game says about a wrong name is true" {
         [example] = pairs_in(rest) else panic("it said {reason}")
         expect examples_above_water(player.state.game).has(example)
         expect is_fair_comment(comment, rules, sign, name, example.0)
-      } else if name[0] != right[0] and name != sign {
-        expect reason == "Even the first letter is different."
       } else if name != sign {
-        var start = copy right
-        while not name.starts_with(start) { _ = start.pop() }
-        expect reason == "Someone stirs. It does begin with {spell(start)}."
+        expect reason == told_start(name, right)
       }
     }
   })
@@ -260,4 +264,69 @@ test "taide is sent to kogait, which my lines get wrong, unless hard mode has le
   expect slate.contains("19 of 19 examples fit") == is_hard
   player.walk_to("taidit")
   expect player.call_wrongly("taide").ends_with(answer)
+}
+
+// Puts the theory on a fresh slate, if it's the notebook with some more lines among its own.
+fn Player.write_theory(edit self, theory: [Change]) -> Bool {
+  edit slate = @state.slate
+  slate = advice.fresh_slate(@state.game)
+  notebook = slate.theory()
+  if theory.filter(rule => notebook.has(rule)) != notebook { return false }
+  for at, rule in theory {
+    if notebook.has(rule) { continue }
+    slate.add(wording.describe(rule))
+    slate.move(slate.lines.size - 1, at)
+  }
+
+  true
+}
+
+// The true changes, with one that's put in two of the broad settings at once.
+fn doubled(rules: [Change]) -> List<List<Change>> {
+  broad: List<Context> = [:edge, :vowel, :consonant]
+  var found = List<List<Change>>()
+  for turn, rule in rules {
+    for side in broad {
+      for extra in [Change { ..rule, left: side }, Change { ..rule, right: side }] {
+        found.push(rules[..turn] + [copy extra] + rules[turn..])
+      }
+    }
+  }
+
+  found
+}
+
+test "the slate alters just the answers that would send me to an example that my lines explain" {
+  set_time_limit(120s)
+  var altered = 0, kept = 0
+  at_each_house(each(1..=4), is_hard: each(false, true), (edit player, sign) => {
+    rules = changes_in_view(player.state.game)
+    right = model.evolve(rules, sign)
+    theories = doubled(rules) + slips(rules)
+    names = Set.of(theories.map(theory => model.evolve(theory, sign))).keys()
+    player.state.slate = advice.fresh_slate(player.state.game)
+    usual = Map.of(names.filter(name => name != right and not name.is_empty()), name => {
+      (name, player.call_wrongly(name))
+    })
+
+    var tried = Set<(Word, Bool, Bool, Bool)>()
+    for theory in theories {
+      if not player.write_theory(theory) { continue }
+      has_own = player.state.slate.lines.any(line => line.is_own)
+      given = model.evolve(theory, sign)
+      for name, answer in usual {
+        fits = pairs_in(answer).any(example => model.evolve(theory, example.0) == example.1)
+        if not tried.add((name, given == name, has_own, fits)) { continue }
+        if has_own and given == name and fits {
+          expect player.call_wrongly(name) == told_start(name, right)
+          altered += 1
+        } else {
+          expect player.call_wrongly(name) == answer
+          kept += 1
+        }
+      }
+    }
+  })
+
+  expect altered > 0 and kept > 100
 }

@@ -1,7 +1,7 @@
 // How the screen is laid out, and what each key does.
 import extra/term_ui as ui
 import extra/tui { Event }
-import ./app { App, is_same_but_for_slate }
+import ./app { App, is_misled, is_same_but_for_slate }
 import ./change { max_word_size }
 import ./game { keeps_progress, right_name }
 import ./keys { is_letter_pressed }
@@ -158,6 +158,9 @@ fn handle(edit state: App, event: Event) -> Bool {
           and (before.game.houses[at].is_claimed or (calls_right_name and at == before.game.house)))
     }
   }
+
+  // No call, even of the same name again, sends the player to an example that their lines explain.
+  claim if is_enter and before.is_asking() and not before.typed.is_empty() { not is_misled(state) }
 
   // Enter goes on from a street that's all home, to the next one or to the ending.
   claim if is_enter and before.scene is :house and before.game.is_street_home() {
