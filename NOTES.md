@@ -32,6 +32,8 @@
 11. Without `--hard`, a village has all its examples. With it, it has the same changes, signs,
     modern names, story and notebook, and all the rules above still hold.
 12. The game never shows or counts an example that isn't in my word list.
+13. If I have a line of my own, and the slate's lines turn the sign into the name that I call, I'm
+    never sent to an example that they fit. I'm told how much of the start was right instead.
 
 ## Other rules
 - A number always gives the same village, and every village keeps its words from one version to the
@@ -64,6 +66,8 @@
 - A wrong name stays to be corrected. If likely wrong theories explain it, the game points to the
   example that refutes the most of them, counting the broadest first. Otherwise it says how much of
   the start was right.
+- A wrong name that's called again is answered afresh, by the slate as it then stands. Until then,
+  altering the slate leaves the last answer as it is.
 - The first hint has a line for each of the sign's changes, with an example of each letter that the
   change alters in the sign.
 - After a wrong name, `?` brings back the last hint before it gives the next.
@@ -82,5 +86,4 @@
 - With `--hard`, a street's last example is left out until I reach a street where rule 2 or rule 7
   would fail without it. From there on it's in its usual place, with its usual meaning, and nothing
   announces it. If either of two examples would do, the higher street's stays out.
-- With `--hard`, a theory that's outside rule 7 may have lost the one example that refuted it. Its
-  wrong name is then told how much of its start was right.
+- With `--hard`, a theory that's outside rule 7 may have lost the one example that refuted it.

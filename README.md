@@ -26,6 +26,8 @@ Use a window of at least 80 by 24. Nothing is saved, but on leaving, the game pr
 | = | Open the slate, while your street has an unclaimed house |
 | Esc | Leave |
 
+A wrong name gets an example to look at again, or else is told how much of its start was right. The game knows your theory only if you have a line of your own on the slate, and the slate's lines give the name that you call. Otherwise it can only guess, even with `--hard`, and may send you to an example that your theory explains.
+
 ## Hard mode
 With `--hard`, each street leaves out its last example. It's then not in the word list, on the slate, in a hint or in the answer to a wrong name. The changes, signs, names, story and notebook are the same. The top row ends in "· hard", and the mode carries on to the next village, and into the options that bring you back.
 
@@ -68,7 +70,8 @@ An example is "above water" if it's on your street or a higher one, and hard mod
 - A house's hint moves on only when you press `?` there, one step at a time.
 - The first hint's examples are above water, and between them they show each change that the sign needs, on the same letters as in the sign.
 - The second and third hints are made from exactly the changes that the sign needs, in order.
-- If the game says that your wrong name is the old one, or that it begins rightly, that's true. If it tells you to look again at an example, that example is above water. It may still be one that your theory gets right.
+- If the game says that your wrong name is the old one, or that it begins rightly, that's true. If it tells you to look again at an example, that example is above water.
+- If you have a line of your own on the slate, and the slate's lines turn the sign into the name that you call, you're never told to look again at an example that they fit.
 - On the slate, an example fits exactly when its lines' changes, in order, turn the old form into the modern one. Each of the slate's examples is listed once, with the misfits first. Reading a line's words as a change is only tested.
 - A fresh slate has just the changes that the notebook lists, and only examples that are above water, with their true modern forms. That the notebook lists just the finished streets' changes is only tested.
 - Adding, editing, deleting or moving a line leaves the notebook's lines and their order alone, and you never have more than six of your own. No key outside the slate alters it until the next street or village, where your lines are gone.
@@ -97,6 +100,7 @@ Hard mode repeats the first check, and the second for the first kind of theory, 
 - That words are easy to say, and have none of a list of rude pieces. No such list is complete.
 - That the arrows reach every example above water, at 80 by 24 and two other sizes.
 - That the hints, the notebook and the reasons for a wrong name are true as they're drawn, and that the example for a wrong name refutes the simple theories that give that name, if any one example does. These tests read the screens of whole villages.
+- That where your lines fit the example that the game would point to, you're told how much of the start was right, and that the slate alters no other answer.
 - That the slate accepts every sentence that the notebook can show, with the same meaning, and refuses what's outside its grammar.
 - That the slate has every example above water, in the word list's order, that its keys do what they say, and that its count and steps are true as they're drawn. At 80 by 24, all its lines are in view, and every example and step can be reached.
 - That the slate gives nothing away. Its code is handed only the notebook and the examples, and its screen is compared across houses, hints, and two villages that differ only in what's hidden.

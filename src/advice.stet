@@ -11,7 +11,7 @@ pub type Review =
   | old_name
   // The name follows from a wrong theory, and this example refutes that theory.
   | refuted(Mistake, Word)
-  // No theory explains the name, but it has so many letters right at its start.
+  // There's no example to point to, but the name has so many letters right at its start.
   | right_start(Size)
 
 spec fn is_example(streets: [Street], word: [u8]) -> Bool {
@@ -28,7 +28,7 @@ fn examples_of(streets: [Street]) -> List<Word> {
 }
 
 // Says what's wrong with a name that isn't the sign's modern one.
-pub fn review(game: Game, name: [u8]) -> Review {
+pub fn review(game: Game, slate: Slate, name: [u8]) -> Review {
   claim (result is :old_name) == (name == game.sign())
   claim if result is :refuted(_, example) { is_example(game.uncovered(), example) }
 
@@ -46,7 +46,12 @@ pub fn review(game: Game, name: [u8]) -> Review {
   // Several theories can give one name, so the best example is the one that the fewest explain.
   found = objections(game, name)
   if found.min_by(each => each.explained_by) is some(best) {
-    return :refuted(best.mistake, best.example)
+    // Those theories are only guesses, and the player may have written down another.
+    theory = slate.theory()
+    is_explained = slate.has_own_line()
+      and history.modern(theory, sign) == name
+      and history.modern(theory, best.example) == game.village.modern(best.example)
+    if not is_explained { return :refuted(best.mistake, best.example) }
   }
 
   :right_start(shared_start(name, game.village.modern(sign)))

@@ -2,25 +2,29 @@ import ./change { becomes, letters }
 import ./fixtures { game_at, street_of }
 import ./village { Village }
 
+fn review_afresh(game: Game, name: [u8]) -> Review { review(game, fresh_slate(game), name) }
+
 test "a name that follows from a wrong theory gets the example that refutes it" {
-  expect review(game_at("kika"), "cica") == :refuted(:wrong_setting, letters("kano"))
-  expect review(game_at("kema"), "kima") == :refuted(:wrong_order, letters("kesu"))
+  expect review_afresh(game_at("kika"), "cica") == :refuted(:wrong_setting, letters("kano"))
+  expect review_afresh(game_at("kema"), "kima") == :refuted(:wrong_order, letters("kesu"))
 }
 
 test "an example that another theory behind the name would explain is passed over" {
   changes = [becomes("p", "f", left: :edge), becomes("f", "v", :vowel, :vowel)]
   street = street_of(["pikab", "wafoko", "fano"], ["fabofe"])
   game = Game.new(Village.of(changes, [street]) else panic("it's fair"))
-  expect review(game, "vabove") == :refuted(:wrong_setting, letters("fano"))
+  expect review_afresh(game, "vabove") == :refuted(:wrong_setting, letters("fano"))
 }
 
-test "the sign's own spelling is recognized" { expect review(game_at("maki"), "maki") == :old_name }
+test "the sign's own spelling is recognized" {
+  expect review_afresh(game_at("maki"), "maki") == :old_name
+}
 
 test "any other name is told how far it was right" {
-  expect review(game_at("maki"), "masi") == :right_start(2)
-  expect review(game_at("maki"), "macia") == :right_start(4)
-  expect review(game_at("maki"), "m") == :right_start(1)
-  expect review(game_at("maki"), "zebra") == :right_start(0)
+  expect review_afresh(game_at("maki"), "masi") == :right_start(2)
+  expect review_afresh(game_at("maki"), "macia") == :right_start(4)
+  expect review_afresh(game_at("maki"), "m") == :right_start(1)
+  expect review_afresh(game_at("maki"), "zebra") == :right_start(0)
 }
 
 test "a change that's still under water plays no part" {

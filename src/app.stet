@@ -151,14 +151,14 @@ fn App.leave_house(edit self) {
   }
 }
 
-// A wrong name stays where it is, to be corrected.
+// A wrong name stays where it is, to be corrected, or to be called again with another slate.
 fn App.call_out(edit self) {
-  if @typed.is_empty() or @miss?.name == @typed { return }
+  if @typed.is_empty() { return }
   if @game.call(@typed) {
     @start_afresh()
     if @game.is_street_home() { @shows_notebook = true }
   } else {
-    @miss = Miss { name: @typed, review: advice.review(@game, @typed) }
+    @miss = Miss { name: @typed, review: advice.review(@game, @slate, @typed) }
   }
 }
 

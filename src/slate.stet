@@ -34,6 +34,8 @@ pub fn Slate.theory(self) -> Theory { @lines.map(line => line.rule) }
 
 pub fn Slate.has_room(self) -> Bool { @lines.count(line => line.is_own) < max_own_lines }
 
+pub fn Slate.has_own_line(self) -> Bool { @lines.any(line => line.is_own) }
+
 pub fn Slate.is_own(self, at: Int) -> Bool { @lines.get(at) is some(line) and line.is_own }
 
 fn own_line(text: Str) -> Line {
