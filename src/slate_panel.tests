@@ -419,3 +419,54 @@ test "nothing on the slate, at any size, alters the game or the notebook's line"
   while player.state.slate_visit is not none { _ = player.press(escape) }
   expect player.press("") == page
 }
+
+fn on_shared_letter(first: Int, second: Int, letter: Char) -> Text {
+  "Lines {first} and {second} both act on {letter}. No two changes in this language do that."
+}
+
+fn on_setting(line: Int) -> Text {
+  "No change in this language has a setting as involved as line {line}'s."
+}
+
+test "the slate remarks on a setting that no village has, until it's edited" {
+  var player = at_slate(1, 5)
+  usual = player.see("").message
+  involved = player.see("ap becomes b after a vowel and before a or u\ruuu")
+  expect involved.lines[3].starts_with("4.* p") and involved.count == "28 of 28 examples fit"
+  expect involved.message == "No change in this language has a setting as involved as line 4's."
+  expect player.see("e{clear}p becomes b between vowels\r").message == usual
+
+  var hard = Player(App.new(17, excavate(17), 2, is_hard: true))
+  expect hard.see("=ae becomes i before m or n or t\ruuu").message == on_setting(1)
+}
+
+test "the slate remarks on a letter that my line shares with the notebook's, until it's edited" {
+  var player = at_slate(119, 6)
+  usual = player.see("").message
+  shared = player.see("aw, n are lost between vowels\ruuuuuuu")
+  expect shared.count == "33 of 33 examples fit"
+  expect shared.message == "Lines 1 and 6 both act on n. No two changes in this language do that."
+  expect player.see("e{clear}w is lost between vowels\r").message == usual
+}
+
+test "the slate remarks on a letter that two of my own lines share" {
+  (village, street, is_hard, keys, first, second, letter) = each(
+    (145, 2, false, "ay, b become j, v at the start\rab becomes v between vowels\r", 2, 3, 'b'),
+    (4, 3, false, "al becomes u at the end\ruuual becomes u before a consonant\ruuu", 1, 2, 'l'),
+    (250, 4, true, "au, t are lost at the end\ruuuat is lost at the end\r", 2, 6, 't'),
+  )
+
+  var player = Player(App.new(village, excavate(village), street - 1, is_hard))
+  expect player.see("={keys}").message == on_shared_letter(first, second, letter)
+}
+
+test "a refusal, or the help for writing a line, comes before a remark" {
+  var player = at_first_house(hamlet(), 2)
+  expect player.see("=ak is lost\r").message == on_shared_letter(1, 2, 'k')
+  expect player.see("a").message.starts_with("Write a change such as")
+  expect player.see("k turns c\r").message.starts_with("Expected")
+  expect player.see(escape).message == on_shared_letter(1, 2, 'k')
+  expect player.see("{up}x").message.starts_with("Line 1 is from the notebook")
+  _ = player.press(escape)
+  expect player.see("=").message == on_shared_letter(1, 2, 'k')
+}
