@@ -1,5 +1,6 @@
 import ./change { spell }
 import ./history { modern, needs, order_matters, steps }
+import ./model
 import ./reading { read_change }
 import ./wording { describe }
 
@@ -45,4 +46,11 @@ test "the notebook's sentence for each change in the catalogue is read back as t
   for rule in each(chains + feeding_pairs + late_pairs + lone_changes) {
     expect read_change(describe(rule)) == rule
   }
+}
+
+// With no letter twice in a lineage, this makes the slate's remarks true of every village.
+test "each change in the catalogue has a plain setting, and its thread has no letter twice" {
+  thread = each(chains + feeding_pairs + late_pairs + lone_changes)
+  sources = thread.flat_map(rule => rule.sources())
+  expect thread.all(rule => model.is_plain(rule)) and Set.of(sources).size == sources.size
 }

@@ -88,3 +88,19 @@ pub fn prepares_for(rules: [Change], examples: [Word], sign: [u8]) -> Bool {
 
   true
 }
+
+fn count_named(context: Context) -> Size {
+  :one_of(choices) = context else return 0
+  Set.of(choices).size
+}
+
+// A plain setting has at most one condition on each side, or two letters on one and none on the
+// other.
+pub fn is_plain(rule: Change) -> Bool {
+  match (count_named(rule.left), count_named(rule.right)) {
+    (0 | 1, 0 | 1) => true
+    (2, _) => rule.right is :anything
+    (_, 2) => rule.left is :anything
+    else => false
+  }
+}

@@ -7,6 +7,7 @@ import ./fixtures { hamlet, street_of }
 import ./game { Tally }
 import ./model
 import ./player { Player }
+import ./reading { read_change }
 import ./village { Village }
 
 const up = "\x1b[A"
@@ -469,4 +470,87 @@ test "a refusal, or the help for writing a line, comes before a remark" {
   expect player.see("{up}x").message.starts_with("Line 1 is from the notebook")
   _ = player.press(escape)
   expect player.see("=").message == on_shared_letter(1, 2, 'k')
+}
+
+// Every remark that the slate could make of these lines.
+fn true_remarks(rules: [Change]) -> List<Text> {
+  var found = List<Text>()
+  for at, rule in rules {
+    if not model.is_plain(rule) { found.push(on_setting(at + 1)) }
+    for earlier in 0..at {
+      for shift in rule.shifts {
+        if rules[earlier].shifts.any(other => other.from == shift.from) {
+          found.push(on_shared_letter(earlier + 1, at + 1, Char(shift.from)))
+        }
+      }
+    }
+  }
+
+  found
+}
+
+fn expect_right_message(slate: Slate, sight: Sight) {
+  remarks = true_remarks(slate.theory())
+  if remarks.is_empty() {
+    expect sight.message.starts_with("Each example goes through")
+  } else {
+    expect remarks.has(sight.message)
+  }
+}
+
+fn sides_of(at_edge: Str, preposition: Str) -> List<Text> {
+  conditions = ["a vowel", "a consonant", "a", "a or a", "a or u", "a or u or a", "a or u or t"]
+  conditions.map(condition => "{preposition} {condition}") + ["{at_edge}", ""]
+}
+
+test "the slate remarks on each setting that's involved, and on no other" {
+  sides = [each(sides_of("at the start", "after")), each(sides_of("at the end", "before"))]
+  setting = sides.filter(side => not side.is_empty()).join(" and ")
+  var player = at_first_house(hamlet(), 2)
+  sight = player.see("=ae becomes i {setting}\r")
+  expect sight.lines.size == 2
+  expect_right_message(player.state.slate, sight)
+}
+
+const effects = [
+  "e becomes i",
+  "E becomes e",
+  "o, k are lost",
+  "z, o become k, e",
+  "m is lost before k",
+  "n becomes m",
+  "t, s, n become d, z, l",
+  "r is lost after a or o or u",
+]
+
+type Work = add(u8) | rewrite(u8) | delete | raise | lower
+
+test "after any work on the slate, it makes a remark just when one is true" (works: List<Work>) {
+  var player = at_first_house(hamlet(), 2)
+  _ = player.press("=")
+  for work in works.first_items(20) {
+    slate = player.state.slate
+    is_own = slate.is_own(player.state.slate_visit?.line else panic("the slate is open"))
+    keys = match work {
+      :add(choice) if slate.has_room() => "a{effects[choice % effects.size]}\r"
+      :rewrite(choice) if is_own => "e{clear}{effects[choice % effects.size]}\r"
+      :delete if is_own => "x"
+      :raise if is_own => "u"
+      :lower if is_own => "d"
+      else => ""
+    }
+
+    sight = player.see(keys)
+    expect_right_message(player.state.slate, sight)
+  }
+}
+
+test "the help for writing a line suggests only settings that draw no remark" {
+  var player = at_first_house(hamlet(), 1)
+  endings = player.see("=a").message.cut_text("It can end with").1 else panic("there's no help")
+  settings = endings.split('"').list().chunks(2).filter_map(pair => pair.get(1).map(it => "{it}"))
+  expect settings.size >= 3
+  for setting in settings {
+    expect true_remarks([read_change("z is lost {setting}")]).is_empty()
+  }
 }
