@@ -34,6 +34,9 @@
 12. The game never shows or counts an example that isn't in my word list.
 13. If I have a line of my own, and the slate's lines turn the sign into the name that I call, I'm
     never sent to an example that they fit. I'm told how much of the start was right instead.
+14. The slate remarks on two lines that list the same letter as one that changes, and on a setting
+    that names three letters on one side, or two with a condition on the other. A remark depends
+    only on the slate's lines, and is true of every village. The help suggests no such setting.
 
 ## Other rules
 - A number always gives the same village, and every village keeps its words from one version to the
@@ -81,6 +84,9 @@
   not cut short. A line can be pasted, and is kept in my own words.
 - A slate line may use any letter from a to z, even one that the village doesn't have, and may turn
   a letter into itself.
+- If several remarks apply, the slate makes the one about the highest line that draws one, by its
+  setting or with a line above it. "k becomes k" lists k as a letter that changes, and "before a or
+  a" names one letter.
 - A seventh line of my own is refused as soon as I ask to add it, before I've typed it.
 - After each alteration, the slate picks the first example, so that the misfits are in view.
 - With `--hard`, a street's last example is left out until I reach a street where rule 2 or rule 7

@@ -60,6 +60,10 @@ A line is in the notebook's words, and has up to 70 characters. Capitals and ext
 - Then comes "everywhere" (or nothing), "between vowels", a left side, a right side, or left "and" right.
 - A left side is "at the start" or "after X", and a right side is "at the end" or "before X". X is "a vowel", "a consonant", a letter, or letters joined by "or".
 
+Some theories are of a kind that no village has, and can fit every example and still be wrong. The slate tries them as usual, and remarks on them below the examples:
+- Two lines, yours or the notebook's, list the same letter as one that changes.
+- A setting names three or more different letters on one side, or two on one side with any condition on the other.
+
 ## What's proved
 An example is "above water" if it's on your street or a higher one, and hard mode isn't leaving it out.
 - The modern form of a word is what's left after the village's changes, in their one order. A change treats each letter by that letter and its two neighbors alone. It never lengthens a word, or alters one that has none of its letters.
@@ -73,6 +77,7 @@ An example is "above water" if it's on your street or a higher one, and hard mod
 - If the game says that your wrong name is the old one, or that it begins rightly, that's true. If it tells you to look again at an example, that example is above water.
 - If you have a line of your own on the slate, and the slate's lines turn the sign into the name that you call, you're never told to look again at an example that they fit.
 - On the slate, an example fits exactly when its lines' changes, in order, turn the old form into the modern one. Each of the slate's examples is listed once, with the misfits first. Reading a line's words as a change is only tested.
+- The slate finds a remark whenever two lines list the same letter or a setting is too involved, and the lines and the letter that it names are right. Telling which settings are too involved is only tested.
 - A fresh slate has just the changes that the notebook lists, and only examples that are above water, with their true modern forms. That the notebook lists just the finished streets' changes is only tested.
 - Adding, editing, deleting or moving a line leaves the notebook's lines and their order alone, and you never have more than six of your own. No key outside the slate alters it until the next street or village, where your lines are gone.
 - Opening the slate and working on it alter nothing else: not the language, a house, a hint, the final count or the name that you're typing.
@@ -103,6 +108,7 @@ Hard mode repeats the first check, and the second for the first kind of theory, 
 - That where your lines fit the example that the game would point to, you're told how much of the start was right, and that the slate alters no other answer.
 - That the slate accepts every sentence that the notebook can show, with the same meaning, and refuses what's outside its grammar.
 - That the slate has every example above water, in the word list's order, that its keys do what they say, and that its count and steps are true as they're drawn. At 80 by 24, all its lines are in view, and every example and step can be reached.
+- That the slate's remarks are true of every village, that a refusal or the help comes before one, and that the help suggests no setting that draws one.
 - That the slate gives nothing away. Its code is handed only the notebook and the examples, and its screen is compared across houses, hints, and two villages that differ only in what's hidden.
 - That in hard mode the solver still finds just the true names, and that a last example appears only on a street that can't do without it. Also that the notebook and the second and third hints are as usual, that the word list and the slate have the same examples however you reach a street, and that nothing is left out without `--hard`.
 
@@ -113,5 +119,5 @@ The tests make villages 1 to 32 and a few others. They read the first hint in al
 |-|-|
 | change, history, wording, reading | Sound changes, their order, and their English, written and read |
 | lineage, lexicon, rivals, theories, excavate, hard_mode | Making a village from its number, and choosing the examples to leave out |
-| village, game, advice, slate | The fairness rule, the player's progress, help, and trying a theory |
+| village, game, advice, slate, remarks | The fairness rule, the player's progress, help, and trying a theory |
 | app, view, keys, sign_panel, slate_panel, word_list, notebook, picture, styles, story | The screen, the keys and the prose |

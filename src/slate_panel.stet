@@ -5,6 +5,7 @@ import ./change { spell }
 import ./excavate { max_example_size }
 import ./history
 import ./keys { is_letter_pressed }
+import ./remarks
 import ./slate { Slate, Trial, max_own_lines }
 import ./styles
 
@@ -34,7 +35,7 @@ pub fn show(edit slate: Slate, edit visit: Visit, columns: Size, rows: Size) {
     if visit.draft is none { lines(slate, edit visit) } else { editor(edit slate, edit visit) }
     ui.separator()
     results(slate, edit visit)
-    ui.column(height: :fixed(2), () => message(visit))
+    ui.column(height: :fixed(2), () => message(slate, visit))
     ui.label(key_help(visit), style: styles.muted)
     if visit.draft is none { commands(edit slate, edit visit) }
   })
@@ -197,11 +198,13 @@ const how_to_read =
   "Each example goes through the lines from top to bottom. A wrong theory can fit too."
 
 const how_to_write = `Write a change such as "z becomes x" or "q, z are lost". It can end with `
-  + `"between vowels", "at the end" or, say, "after a vowel and before q or z".`
+  + `"between vowels", "at the end", "before q or z" or "after q and before z".`
 
-fn message(visit: Visit) {
+fn message(slate: Slate, visit: Visit) {
   if visit.refusal is some(reason) { return ui.text(reason, style: styles.warning) }
-  ui.text(if visit.draft is none { how_to_read } else { how_to_write }, style: styles.muted)
+  if visit.draft is not none { return ui.text(how_to_write, style: styles.muted) }
+  if remarks.on(slate.theory()) is some(remark) { return ui.text(remark.text()) }
+  ui.text(how_to_read, style: styles.muted)
 }
 
 fn key_help(visit: Visit) -> Str {
