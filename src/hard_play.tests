@@ -1,5 +1,7 @@
 // Plays in hard mode, and compares its screens with those of the usual game.
+import ./app { App }
 import ./change { letters, spell }
+import ./excavate { excavate }
 import ./model
 import ./player {
   Player, at_first_house, examples_above_water, pairs_in, panel_lines, read_message, read_pairs,
@@ -125,5 +127,27 @@ test "the first hint has only examples from the word list, and the other hints a
     expect read_message(hard.look("?")) == read_message(usual.look("??"))
     expect read_message(hard.look("?")) == read_message(usual.look("?"))
     _ = (hard.look(right), usual.look(right))
+  }
+}
+
+fn announcements(screen: Str) -> List<Text> {
+  panel_lines(screen).filter(line => line.contains("Also found"))
+}
+
+test "village 74's fifth street says that pilfab has come back, in hard mode alone" {
+  is_hard = each(false, true)
+  var player = Player(App.new(74, excavate(74), 4, is_hard))
+  expect announcements(player.look("")).join("; ")
+    == if is_hard { "Also found on Ridge Road: pilfab → pilfap" } else { "" }
+}
+
+test "played from the top, village 6 announces satal on its fourth street, and nothing else" {
+  is_hard = each(false, true)
+  var player = Player(App.new(6, excavate(6), 0, is_hard))
+  for street in 1..=6 {
+    expect announcements(player.look("\r")).join("; ")
+      == if is_hard and street == 4 { "Also found on Market Street: satal → hatal" } else { "" }
+    expect announcements(player.look("\r")).is_empty()
+    _ = player.claim_street()
   }
 }
