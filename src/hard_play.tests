@@ -7,6 +7,7 @@ import ./player {
   Player, at_first_house, examples_above_water, pairs_in, panel_lines, read_message, read_pairs,
 }
 import ./story
+import ./village { Street, Village }
 
 const up = "\x1b[A"
 const down = "\x1b[B"
@@ -149,5 +150,46 @@ test "played from the top, village 6 announces satal on its fourth street, and n
       == if is_hard and street == 4 { "Also found on Market Street: satal → hatal" } else { "" }
     expect announcements(player.look("\r")).is_empty()
     _ = player.claim_street()
+  }
+}
+
+// The street's whole story is in view, and under it is each example that a higher street has
+// gained.
+fn expect_gains_announced(made: Village, depth: Size, is_hard: Bool, size: (Int, Int)) {
+  var player = Player(App.new(1, made, depth, is_hard), size)
+  before = examples_above_water(App.new(1, made, depth - 1, is_hard).game)
+  var expected: List<Text> = [story.places[depth].arrival]
+  for (word, modern) in examples_above_water(player.state.game).difference(before) {
+    higher = made.streets[..depth].find_where(street => street.examples.has(word)) else continue
+    expected.push("Also found on {story.places[higher].name}: {spell(word)} → {spell(modern)}")
+  }
+
+  rows = panel_lines(player.look("").cut_text("Words, old → modern").0)
+  expect rows.filter(row => not row.is_empty()).join(" ") == expected.join(" ")
+}
+
+// Villages 1087 and 4102 get two examples back at once.
+test "each example that hard mode brings back is announced on that street" {
+  set_time_limit(120s)
+  made = excavate(each(1, 11, 32, 35, 39, 1087, 4102))
+  for depth in 1..6 { expect_gains_announced(made, depth, is_hard: true, (80, 24)) }
+}
+
+test "there's room to announce an example from every higher street, or from just some" {
+  set_time_limit(120s)
+  full = excavate(1)
+  for depth in 1..6 {
+    for count in 0..=depth {
+      var streets = copy full.streets
+      for at, word in ["mamama", "nanana", "lalala", "rarara", "sasasa"][..count] {
+        examples = streets[at].examples + [letters(word)]
+        streets[at] = Street { ..streets[at], examples, last_shown_from: depth }
+      }
+
+      made = Village.of(full.history, streets) else panic("more examples leave it fair")
+      for size in [(80, 24), (68, 23), (80, 32)] {
+        expect_gains_announced(made, depth, is_hard: false, size)
+      }
+    }
   }
 }
