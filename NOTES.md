@@ -1,15 +1,7 @@
 # Notes
 
 ## Open questions about the spec
-- With `--hard`, what should happen when a sign needs an example that the ticket leaves out? The
-  ticket doesn't lift rules 2 and 7, so for now they win, and the game departs from it in two ways:
-  - A street keeps its last example if its own signs need it. Without geda, village 8's first street
-    would ask for g becoming j, which nothing has shown. Without rakir, "k becomes c at the start
-    and before i" would fit village 1's first street, and misname kukisa.
-  - An example that was left out comes back if a deeper street needs it. Village 6's satal is gone
-    on street 3, as the ticket's third case asks, and is back from street 4. Without it, "t becomes
-    c before u or a" would fit every example there, and misname tatosau. Never leaving such an
-    example out would be simpler, but would go against that case.
+None.
 
 ## Rules that must always hold
 1. Every word that I see went through the same changes in the same order, with no exceptions.
@@ -37,6 +29,8 @@
 14. The slate remarks on two lines that list the same letter as one that changes, and on a setting
     that names three letters on one side, or two with a condition on the other. A remark depends
     only on the slate's lines, and is true of every village. The help suggests no such setting.
+15. Fairness outranks `--hard`. A street keeps an example that it needs, and one may come back. On
+    arriving at a street, I'm shown each example that has come back there.
 
 ## Other rules
 - A number always gives the same village, and every village keeps its words from one version to the
@@ -90,6 +84,8 @@
 - A seventh line of my own is refused as soon as I ask to add it, before I've typed it.
 - After each alteration, the slate picks the first example, so that the misfits are in view.
 - With `--hard`, a street's last example is left out until I reach a street where rule 2 or rule 7
-  would fail without it. From there on it's in its usual place, with its usual meaning, and nothing
-  announces it. If either of two examples would do, the higher street's stays out.
+  would fail without it. From there on it's in its usual place, with its usual meaning. If either of
+  two examples would do, the higher street's stays out.
+- Examples that come back together are announced from the highest street down. A street that keeps
+  its own last example says nothing of it.
 - With `--hard`, a theory that's outside rule 7 may have lost the one example that refuted it.

@@ -34,7 +34,7 @@ With `--hard`, each street leaves out its last example. It's then not in the wor
 The puzzle stays fair, so an example is left out only until a sign needs it, to show a change or to rule out a wrong theory. In villages 1 to 4,000:
 - 54% of streets lose their last example for the whole village. In villages 50, 90 and 101, all six do.
 - 45% keep it, since their own signs need it. Village 1's first street is one, and in 17 villages, such as 53, all six are.
-- The rest get it back on a deeper street, as village 6 gets satal back on its fourth.
+- The rest get it back on a deeper street, as village 6 gets satal back on its fourth. On arriving there, you're told under the story: "Also found on Market Street: satal → hatal".
 
 ## The slate
 The slate tries your theory on every example above water. It starts with the notebook's changes, which you can't alter. You can add up to six lines of your own, marked `*`, and put them anywhere among the rest. Each example goes through the lines from top to bottom, and those that don't come out as their modern forms are listed first.
@@ -111,6 +111,7 @@ Hard mode repeats the first check, and the second for the first kind of theory, 
 - That the slate's remarks are true of every village, that a refusal or the help comes before one, and that the help suggests no setting that draws one.
 - That the slate gives nothing away. Its code is handed only the notebook and the examples, and its screen is compared across houses, hints, and two villages that differ only in what's hidden.
 - That in hard mode the solver still finds just the true names, and that a last example appears only on a street that can't do without it. Also that the notebook and the second and third hints are as usual, that the word list and the slate have the same examples however you reach a street, and that nothing is left out without `--hard`.
+- That arriving at a street shows just the examples that have come back there, with room for all of them.
 
 The tests make villages 1 to 32 and a few others. They read the first hint in all 32, and the other screens in the first four to twelve. In hard mode, they read the answers to wrong names in the first twelve, and the other screens in a few.
 

@@ -102,7 +102,7 @@ fn explain(game: Game, miss: Miss) {
   }
 }
 
-fn pair(game: Game, word: [u8]) -> List<Run> {
+pub fn pair(game: Game, word: [u8]) -> List<Run> {
   [
     Run { text: spell(word), style: styles.old_word },
     Run { text: " → ", style: styles.muted },

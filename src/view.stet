@@ -1,9 +1,9 @@
 // How the screen is laid out, and what each key does.
 import extra/term_ui as ui
-import extra/tui { Event }
+import extra/tui { Event, Run }
 import ./app { App, is_misled, is_same_but_for_slate }
 import ./change { max_word_size }
-import ./game { keeps_progress, right_name }
+import ./game { Game, keeps_progress, right_name }
 import ./keys { is_letter_pressed }
 import ./notebook
 import ./picture
@@ -108,10 +108,9 @@ fn valley(state: App) {
 }
 
 fn scene(state: App, is_tall: Bool) {
-  place = story.places[state.game.depth]
   match state.scene {
     :opening => return passage("The drought", story.opening, :fill)
-    :arrival => passage(place.name, [place.arrival], :fixed(sign_panel.height))
+    :arrival => arrival(state.game)
     :house => sign_panel.show(state)
     :closing =>
       passage("Everyone is home", [story.closing, tally_line(state)], :fixed(sign_panel.height))
@@ -125,6 +124,24 @@ fn scene(state: App, is_tall: Bool) {
   } else {
     word_list.show(state)
   }
+}
+
+// Under the longest story, the panel has room for this many examples. It grows for any more.
+const returns_that_fit = 2
+
+fn arrival(game: Game) {
+  place = story.places[game.depth]
+  returns = game.village.returns(game.depth)
+  height = sign_panel.height + max(returns.size - returns_that_fit, 0)
+  ui.panel(place.name, height: :fixed(height), gap: 1, padding: (1, 1), () => {
+    ui.text(place.arrival)
+    ui.column(() => {
+      for each in returns {
+        lead = Run { text: "Also found on {story.places[each.depth].name}: " }
+        ui.styled_text([lead] + sign_panel.pair(game, each.example))
+      }
+    })
+  })
 }
 
 fn tally_line(state: App) -> Text {

@@ -131,6 +131,23 @@ pub fn Village.uncovered(self, depth: Size) -> List<Street> {
   })
 }
 
+// An example that hard mode brings back, and the depth of the street that it belongs to.
+pub data Return { depth: Size, example: Word }
+
+// The examples of higher streets that a player has at this depth, and lacked on the street before.
+pub fn Village.returns(self, depth: Size) -> List<Return> {
+  require depth < @streets.size
+
+  var found = List<Return>()
+  for higher, street in @streets[..depth] {
+    for example in street.examples_at(depth)[street.examples_at(depth - 1).size..] {
+      found.push(Return { depth: higher, example })
+    }
+  }
+
+  found
+}
+
 // The turns of the changes that these streets' examples show, in order.
 pub fn Village.shown_turns(self, streets: [Street]) -> List<Size> {
   examples = streets.flat_map(street => street.examples)
