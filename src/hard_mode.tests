@@ -78,7 +78,7 @@ fn is_solvable(full: Village, depth: Size, examples: [Word]) -> Bool {
 
 test "a solver can name every sign, and needs each last example on the street where it appears" {
   set_time_limit(300s)
-  full = excavate(each(List.filled_by(32, i => i + 1) + [Int.max_value()]))
+  full = excavate(each(List.filled_by(32, i => i + 1) + [2446038264172642653, Int.max_value()]))
   thin = thinned(full)
   var earlier = List<Word>()
   for depth in 0..full.streets.size {

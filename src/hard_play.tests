@@ -193,3 +193,16 @@ test "there's room to announce an example from every higher street, or from just
     }
   }
 }
+
+test "yarod stays, as the one example against a theory that takes k to g by way of y" {
+  // It's played as number 1, since its own number cuts the title short, and `look` refuses that.
+  var player = Player(App.new(1, excavate(2446038264172642653), 1, is_hard: true))
+  _ = player.look("\r")
+  _ = player.write_line(1, "p, t, k become b, d, y between vowels")
+  slate = player.write_line(2, "y becomes g before e or i")
+  expect slate.contains("10 of 11 examples fit") and slate.contains("✗ yarod  → jarod")
+  expect slate.contains("Each example goes through")
+  expect player.word_list().any(row => row.contains("yarod → jarod"))
+  player.walk_to("kegikom")
+  expect player.look("kejigom\r").contains("kejigom ✓")
+}
