@@ -1,4 +1,6 @@
+import random { Rng }
 import ./change { becomes, letters, lost, one_of, spell }
+import ./model
 
 const softening = becomes("k", "c", right: one_of("i"))
 
@@ -49,4 +51,81 @@ test "a letter that's lost may seem to have turned into one that's lost later" {
 test "examples that no theory fits don't pass for ones that settle the signs" {
   hidden = [Pair { word: letters("pula"), modern: letters("vula") }]
   expect misreadings([becomes("p", "f")], [becomes("f", "v")], hidden, hidden) is none
+}
+
+// With so few letters, one change often takes up what another has made.
+const few_letters = "aikyg"
+
+const short_words: List<Word> = words_up_to(3)
+
+fn words_up_to(size: Size) -> List<Word> {
+  if size == 0 { return [] }
+  few_letters.bytes.flat_map(first => [[first]] + words_up_to(size - 1).map(rest => [first] + rest))
+}
+
+fn draw_letter(edit rng: Rng) -> u8 { few_letters[rng.below(few_letters.size)] }
+
+fn draw_side(edit rng: Rng) -> Context {
+  match rng.below(8) {
+    0 => :edge
+    1 => :vowel
+    2 => :consonant
+    3 => :one_of([draw_letter(edit rng)])
+    4 => :one_of([draw_letter(edit rng), draw_letter(edit rng)])
+    else => :anything
+  }
+}
+
+// Any line for these letters that the slate takes with no remark.
+fn draw_line(sources: [u8], edit rng: Rng) -> Change {
+  is_loss = rng.chance(0.15)
+  shifts = sources.map(from => {
+    Shift { from, to: if is_loss { none } else { draw_letter(edit rng) } }
+  })
+
+  loop {
+    rule = Change { shifts, left: draw_side(edit rng), right: draw_side(edit rng) }
+    if model.is_plain(rule) { return rule }
+  }
+}
+
+// The notebook with one more line or two, anywhere, that share these letters between them.
+fn draw_theory(notebook: [Change], sources: [u8], lines: Size, edit rng: Rng) -> Theory {
+  var theory = copy notebook
+  cut = if lines == 1 { sources.size } else { rng.between(1, sources.size - 1) }
+  for group in [sources[..cut], sources[cut..]] {
+    if not group.is_empty() {
+      theory.insert(rng.below(theory.size + 1), draw_line(group, edit rng))
+    }
+  }
+
+  theory
+}
+
+// The examples are all the words that the truth and the slate agree on, so few other theories fit.
+test "whatever slate fits the examples and misnames a sign, the search doesn't call it settled" {
+  set_time_limit(120s)
+  var rng = random.new(each(1..=8)), checked = 0
+  while checked < 150 {
+    var shuffled = letters(few_letters)
+    rng.shuffle(edit shuffled)
+    notebook = shuffled[..2].map(letter => draw_line([letter], edit rng))
+    (sources, lines) = (shuffled[2..rng.between(4, 5)], rng.between(1, 2))
+    truth = draw_theory(notebook, sources, lines, edit rng)
+    slate = draw_theory(notebook, sources, rng.between(1, lines), edit rng)
+
+    pairs = short_words.map(word => Pair { word, modern: history.modern(truth, word) })
+    examples = pairs.filter(pair => pair.fits(slate))
+    are_seen = sources.all(letter => {
+      examples.any(pair => pair.word.has(letter) and not pair.modern.has(letter))
+    })
+
+    signs = pairs.filter(pair => not pair.fits(slate))
+    if not are_seen or signs.is_empty() { continue }
+
+    new_changes = truth.filter(rule => not notebook.has(rule))
+    standing = misreadings(notebook, new_changes, examples, [signs[rng.below(signs.size)]])
+    expect standing is some(found) and not found.is_empty()
+    checked += 1
+  }
 }
