@@ -12,9 +12,9 @@ None.
 5. Each deeper street brings a change that I haven't seen, and some changes work only because
    another came first.
 6. What the game tells me about the language is true, and it doesn't give a name away unless I ask.
-7. If my theory follows the notebook, has no more new changes than the street brings and fits every
-   example, then it names every sign rightly. This holds for changes to letters that I've seen
-   change, whose setting is at most one condition on each side, or either of two letters on one.
+7. If my slate draws no remark, has no more lines of my own than the street brings changes, acts
+   only on letters that I've seen change and fits every example, then it names every sign of the
+   street rightly, with or without `--hard`.
 8. The slate says that an example fits exactly when its lines, in the order shown, turn the old form
    into the modern one.
 9. The slate gives nothing away. What it shows depends only on what I've written, the notebook and
@@ -33,13 +33,15 @@ None.
     arriving at a street, I'm shown each example that has come back there.
 
 ## Other rules
-- A number always gives the same village, and every village keeps its words from one version to the
-  next. Eight kinds of opening change take turns, and village 1 opens with k becoming c before i.
-  After the largest number comes village 1.
+- A number always gives the same village. From one version to the next, every village keeps its
+  words and hard mode leaves out the same ones, except where rule 7 needs otherwise. Eight kinds of
+  opening change take turns, and village 1 opens with k becoming c before i. After the largest
+  number comes village 1.
 - Nothing is saved, the slate included.
 - Rule 2 is read strictly. The example has to be one whose modern form would be different without
   that change, and in which the change alters the same letter as in the sign, beside the same
   neighbor if it names several. Examples from higher streets count, since they stay in the word list.
+- In rule 7, I've seen a letter change if some example has fewer of it in its modern form.
 - A theory that's outside rule 7 may fit every example and still misname a sign, as these do:
   - "k becomes c on either side of i" calls village 1's kikaskib cicascib, and not cikascib.
   - "l becomes u at the end or before a consonant" calls village 4's ailtel aiuteu, and not ailteu.

@@ -90,10 +90,10 @@ These proofs cover what the game does once it has a key, and the facts that it w
 A village that fails one of these checks is thrown away, and another is drawn.
 - No sign needs a change before an example shows it, and each name is one to nine small letters. This check is proved exact, and the proofs above rest on it.
 - A theory that fits every example gives the right names, if it's of one of these two kinds. This check is only tested.
-  - It keeps the notebook's changes, and adds no more than the street brings, anywhere in the order. The added changes alter only letters that are first seen to change on this street, and no letter is in two of them. Each has at most one condition on each side, such as "between vowels", or either of two letters on one side, such as "before m or n" (src/theories.stet).
+  - It's a slate that draws no remark, has no more lines of your own than the street brings changes, and acts only on letters that you've seen change. Your lines can turn those into any letters, and stand anywhere in the order (src/theories.stet).
   - It makes one slip from a list of likely ones, even about a change in the notebook. The slips include leaving a change out, moving it in the order, and mistaking where it applies (src/rivals.stet).
 
-  Other theories can still fit and give a wrong name: one with more changes, one in which two changes alter the same letter, one with a setting such as "on either side of i" or "at the end or before a consonant", or one that goes against the notebook and is wrong in two ways. NOTES.md and REVIEWS.md have examples.
+  Other theories can still fit and give a wrong name: one that draws a remark, one with more changes, one that acts on a letter which you haven't seen change, or one that goes against the notebook and is wrong in two ways. NOTES.md has examples.
 
 Hard mode repeats the first check, and the second for the first kind of theory, on each street where it would leave an example out. If either fails, the example is shown. It doesn't keep one just to refute the second kind.
 
@@ -101,7 +101,7 @@ Hard mode repeats the first check, and the second for the first kind of theory, 
 - That a change picks out the right neighbors, such as a vowel or the end of the word, and that its letters and named neighbors are told apart. The claims share that code, so it's compared with a plain model.
 - That Enter leads from the story to the houses, that ← and → reach every house, that Backspace erases a letter, that `?` gives a hint at all, the count of names found at the first call, and the options that are printed on leaving.
 - That a number yields a village at all, that each street adds the changes that its story tells of, that order plays no part on the first two, and that deep signs need chains of two and three changes.
-- That the examples settle each sign. For the first kind of theory, a separate solver is given only the notebook, the examples and the number of new changes, and has to find just the true names. For the second kind, the test uses the game's own list.
+- That the examples settle each sign. For the first kind of theory, a separate solver is given only the notebook, the examples and the number of new changes, and has to find just the true names. The game's own search is also tried against slates that are drawn at random, in small made-up languages. For the second kind, the test uses the game's own list.
 - That words are easy to say, and have none of a list of rude pieces. No such list is complete.
 - That the arrows reach every example above water, at 80 by 24 and two other sizes.
 - That the hints, the notebook and the reasons for a wrong name are true as they're drawn, and that the example for a wrong name refutes the simple theories that give that name, if any one example does. These tests read the screens of whole villages.

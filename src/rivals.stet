@@ -9,7 +9,7 @@ pub type Mistake = wrong_order | missed_change | wrong_setting | lost_too_much
 // A history that differs from the true one in one way.
 pub data Rival { mistake: Mistake, changes: List<Change> }
 
-const alphabet = "abcdefghijklmnopqrstuvwxyz"
+pub const alphabet = "abcdefghijklmnopqrstuvwxyz"
 
 pub const broad: List<Context> = [:anything, :edge, :vowel, :consonant]
 

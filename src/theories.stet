@@ -13,9 +13,10 @@ pub data Pair { word: Word, modern: Word }
 
 pub fn Pair.fits(self, theory: [Change]) -> Bool { history.modern(theory, @word) == @modern }
 
-// Theories that fit every example and misname a sign. Of those that treat these words alike, the
-// list may have just one, so search again after adding an example. Returns none if no theory fits
-// at all, as when the only example of a shift hides it behind another change.
+// Theories that fit every example and misname a sign. The list is empty only if no slate does that
+// which rule 7 of NOTES.md covers. Otherwise it may have just some, so search again after adding an
+// example. Returns none if no likely theory fits at all, as when the only example of a shift hides
+// it behind another change.
 pub fn misreadings(
   notebook: [Change],
   new_changes: [Change],
@@ -25,15 +26,42 @@ pub fn misreadings(
   require new_changes.size is 1 | 2
 
   shown = new_changes.flat_map(rule => rule.shifts).filter(shift => is_shown(shift, examples))
-  ways = with_detours(shown, notebook).flat_map(shifts => groupings(shifts))
+  likely = with_detours(shown, notebook)
+  widely = likely.flat_map(shifts => groupings(shifts, new_changes.size)).flat_map(widened)
+  found = fitting(notebook, widely, examples, signs)
+  if found.is_empty() { return none }
+
+  // A village's examples are picked to refute this list. So the unlikely theories wait until it's
+  // empty, and have no say in the words of a village that refutes them anyway.
+  standing = misnaming(found, signs)
+  if not standing.is_empty() { return standing }
+
+  noted = notebook.flat_map(rule => rule.shifts)
+  unlikely = possible_shifts(shown.map(shift => shift.from), noted, examples)
+    .filter(shifts => not likely.has(shifts))
+    .flat_map(shifts => groupings(shifts, new_changes.size))
+    .filter(groups => groups.all(can_be_written))
+  misnaming(fitting(notebook, unlikely, examples, signs), signs)
+}
+
+// The theories that fit the examples, and add one of these lists of groups to the notebook.
+fn fitting(
+  notebook: [Change],
+  ways: [List<Change>],
+  examples: [Pair],
+  signs: [Pair],
+) -> List<Theory> {
   var found = List<Theory>()
-  for groups in ways.filter(groups => groups.size <= new_changes.size) {
+  for groups in ways {
     var search = Search { examples }
     search.extend([], (examples + signs).map(pair => pair.word), notebook, groups)
     found.extend(search.found)
   }
 
-  if found.is_empty() { return none }
+  found
+}
+
+fn misnaming(found: [Theory], signs: [Pair]) -> List<Theory> {
   found.filter(theory => not signs.all(sign => sign.fits(theory)))
 }
 
@@ -62,8 +90,41 @@ fn with_detours(shifts: [Shift], notebook: [Change]) -> List<List<Shift>> {
   ways
 }
 
-// Each way to make one change or two of the shifts, the earlier first.
-fn groupings(shifts: [Shift]) -> List<List<Change>> {
+// Every way to give each of the `open` letters a result that the examples don't rule out, whatever
+// the truth is. `settled` has the other letters' shifts.
+fn possible_shifts(open: [u8], settled: [Shift], examples: [Pair]) -> List<List<Shift>> {
+  if not examples.all(pair => can_line_up(pair.word, pair.modern, open, settled)) { return [] }
+  from = open.first() else return [[]]
+  var shifts = rivals.alphabet.bytes.map(to => Shift { from, to })
+  shifts.push(Shift { from, to: none })
+  shifts.flat_map(shift => {
+    possible_shifts(open[1..], settled + [shift], examples).map(rest => [shift] + rest)
+  })
+}
+
+// Whether the word could end as `modern`, if each letter could pick and choose among the shifts.
+fn can_line_up(word: [u8], modern: [u8], open: [u8], shifts: [Shift]) -> Bool {
+  letter = word.first() else return modern.is_empty()
+  (modern.first() is some(kept)
+      and can_end_as(letter, kept, open, shifts)
+      and can_line_up(word[1..], modern[1..], open, shifts))
+    or (can_end_as(letter, none, open, shifts) and can_line_up(word[1..], modern, open, shifts))
+}
+
+// No letter has two shifts, so it has one path to follow. An open letter can end as anything.
+fn can_end_as(letter: u8, end: u8?, open: [u8], shifts: [Shift]) -> Bool {
+  var now = letter
+  for _ in 0..=shifts.size {
+    if now == end or open.has(now) { return true }
+    shift = shifts.first_where(each => each.from == now) else return false
+    now = shift.to else return end is none
+  }
+
+  false
+}
+
+// Each way to make one change of the shifts, or two if `most` allows it, the earlier first.
+fn groupings(shifts: [Shift], most: Size) -> List<List<Change>> {
   var found = List<List<Change>>()
   for chosen in 1..2.pow(shifts.size) {
     var first = Change { shifts: [] }, second = Change { shifts: [] }
@@ -71,16 +132,28 @@ fn groupings(shifts: [Shift]) -> List<List<Change>> {
       if (chosen >> at) % 2 == 1 { first.shifts.push(shift) } else { second.shifts.push(shift) }
     }
 
-    for earlier in as_seen_or_wider(first) {
-      if second.shifts.is_empty() {
-        found.push([earlier])
-      } else {
-        for later in as_seen_or_wider(second) { found.push([earlier, later]) }
-      }
+    if second.shifts.is_empty() {
+      found.push([first])
+    } else if most > 1 {
+      found.push([first, second])
     }
   }
 
   found
+}
+
+// A line on the slate loses all of its letters or none.
+fn can_be_written(group: Change) -> Bool {
+  group.shifts.all(shift => shift.to is none) or group.shifts.all(shift => shift.to is not none)
+}
+
+fn widened(groups: List<Change>) -> List<List<Change>> {
+  var ways: List<List<Change>> = [[]]
+  for group in groups {
+    ways = ways.flat_map(way => as_seen_or_wider(group).map(each => way + [each]))
+  }
+
+  ways
 }
 
 fn as_seen_or_wider(group: Change) -> List<Change> {
