@@ -3,7 +3,9 @@ import ./change { Change, Context, Word, becomes, lost, max_word_size }
 import ./excavate { excavate }
 import ./fixtures { street_of }
 import ./model
-import ./player { Player, at_first_house, examples_above_water, pairs_in, read_message }
+import ./player {
+  Player, at_first_house, examples_above_water, pairs_in, panel_lines, read_message,
+}
 import ./solver
 import ./village { Village }
 
@@ -45,6 +47,13 @@ test "the first hint shows the sign's own letter changing, before the sign's own
 
   var at_yeyema = Player(App.new(1, excavate(1), 2))
   expect read_message(at_yeyema.look("\r?")).ends_with("Compare: raukem → raucim")
+}
+
+test "sipurfur's first hint shows a u becoming o, beside matora, where it only undoes o to u" {
+  var player = at_first_house(1836, 5, is_hard: each(false, true))
+  player.walk_to("sipurfur")
+  expect panel_lines(player.look("?"))[4..7]
+    == ["nirka → nika", "matora → macora  fulfa → folfa", ""]
 }
 
 test "a change's examples share a line of the first hint, even three of the longest" {
