@@ -103,6 +103,13 @@ pub fn clues(game: Game) -> List<List<Word>> {
     }
   }
 
+  // A change's own line shows it plainly, if any example above water does.
+  claim every at, step in history.steps(game.village.history, game.sign()) {
+    if examples_of(game.uncovered()).any(word => shows_plainly(game, word, step.turn)) {
+      result[at].any(clue => shows_plainly(game, clue, step.turn))
+    }
+  }
+
   history.steps(game.village.history, game.sign()).map(step => clues_to(game, step.turn))
 }
 
@@ -124,6 +131,12 @@ fn clues_to(game: Game, turn: Size) -> List<Word> {
   }
 
   found
+}
+
+// An example in which a change only undoes another doesn't look like one of that change.
+fn shows_plainly(game: Game, word: [u8], turn: Size) -> Bool {
+  changes = game.village.history
+  history.shows(changes, word, turn) and history.does_more_than_undo(changes, word, turn)
 }
 
 // The turns of the changes that the finished streets have shown. The present street's are still for

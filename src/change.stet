@@ -59,6 +59,11 @@ fn Change.fate(self, previous: u8?, letter: u8, next: u8?) -> u8? {
   if @left.fits(previous) and @right.fits(next) { shift.to } else { letter }
 }
 
+// What becomes of each of the word's letters.
+pub fn Change.fates(self, word: [u8]) -> List<u8?> {
+  List.filled_by(word.size, at => @fate(word.get(at - 1), word[at], word.get(at + 1)))
+}
+
 // The word's first `count` letters once each has met its fate.
 pub spec fn changed(change: Change, word: [u8], count: Int) -> [u8] {
   if count <= 0 or count > word.size { return [] }

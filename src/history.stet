@@ -64,6 +64,26 @@ pub fn shows_case(history: [Change], word: [u8], turn: Size, case: Case) -> Bool
   shows(history, word, turn) and cases(history, word, turn).has(case)
 }
 
+// Whether the change at this turn takes a letter away, or makes one what it has never been. If not,
+// it at most puts back what earlier changes altered, as in matora, matura, macura, macora.
+pub fn does_more_than_undo(history: [Change], word: [u8], turn: Size) -> Bool {
+  require turn < history.size
+
+  // Each letter that's left, as the list of all that it has been.
+  var form = copy word, pasts: List<Word> = word.map(letter => [letter])
+  for each in history[..turn] {
+    var kept = List<Word>()
+    for at, fate in each.fates(form) {
+      if fate is some(letter) { kept.push(pasts[at] + [letter]) }
+    }
+
+    (form, pasts) = (each.apply(form), kept)
+  }
+
+  fates = history[turn].fates(form)
+  any at in 0..fates.size { fates[at] is not some(letter) or not pasts[at].has(letter) }
+}
+
 // A change that altered a word, and what the word then was.
 pub data Step { turn: Size, form: Word }
 

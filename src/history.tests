@@ -33,3 +33,10 @@ test "the steps are the needed changes, and end at the modern form" (
     expect taken.any(step => step.turn == turn) == needs(history, word, turn)
   }
 }
+
+test "a change only undoes another if it gives the very same letter its earlier form back" {
+  there_and_back = [lost("h"), becomes("o", "u"), becomes("u", "o", right: one_of("r"))]
+  expect not does_more_than_undo(there_and_back, each("tora", "hotor", "uhor", "tuna"), 2)
+  expect does_more_than_undo(there_and_back, each("tura", "hour", "orur"), 2)
+  expect does_more_than_undo(there_and_back, "hotor", each(0, 1))
+}

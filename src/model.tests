@@ -13,8 +13,12 @@ fn allowed(context: Context) -> Word {
   }
 }
 
-// Marks the letters to lose with a space, and then closes the gaps.
 fn after_one(rule: Change, word: [u8]) -> Word {
+  with_gaps(rule, word).filter(letter => letter != ' ')
+}
+
+// The word after the change, with a space for each letter that's lost.
+fn with_gaps(rule: Change, word: [u8]) -> Word {
   padded = concat(["#", word, "#"])
   var marked = copy word
   for shift in rule.shifts {
@@ -24,7 +28,7 @@ fn after_one(rule: Change, word: [u8]) -> Word {
     }
   }
 
-  marked.filter(letter => letter != ' ')
+  marked
 }
 
 pub fn evolve(rules: [Change], word: [u8]) -> Word {
@@ -64,6 +68,22 @@ pub fn longest_chain(rules: [Change], word: [u8]) -> Int {
 // Whether the word would end differently without the change at this turn.
 pub fn shows(rules: [Change], word: [u8], turn: Size) -> Bool {
   evolve_skipping(rules, turn, word) != evolve(rules, word)
+}
+
+// Whether the change at this turn puts something in one of the old word's places that has never
+// stood there before.
+pub fn makes_something_new(rules: [Change], word: [u8], turn: Size) -> Bool {
+  var rows: List<Word> = [copy word]
+  for done, rule in rules[..turn + 1] {
+    var fates = with_gaps(rule, evolve(rules[..done], word)), row = Word()
+    for letter in rows[done] {
+      row.push(if letter == ' ' { letter } else { fates.remove(0) })
+    }
+
+    rows.push(row)
+  }
+
+  any at in 0..word.size { rows[..turn + 1].all(row => row[at] != rows[turn + 1][at]) }
 }
 
 fn one_at_a_time(context: Context) -> List<Context> {

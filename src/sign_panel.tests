@@ -56,6 +56,21 @@ test "sipurfur's first hint shows a u becoming o, beside matora, where it only u
     == ["nirka → nika", "matora → macora  fulfa → folfa", ""]
 }
 
+// In the last four villages, some sign's letter is seen to change only by undoing another change.
+test "each line of the first hint has an example in which its change does something new" {
+  set_time_limit(120s)
+  number = each(1, 2, 3, 4, 1836, 5468, 6864, 8136)
+  at_each_house(number, is_hard: each(false, true), (edit player, sign) => {
+    rules = player.state.game.village.history
+    rows = panel_lines(player.look("?"))[4..]
+    for at, turn in model.used(rules, sign) {
+      clues = pairs_in(rows[at]).map(clue => clue.0)
+      expect clues.all(clue => model.shows(rules, clue, turn))
+      expect clues.any(clue => model.makes_something_new(rules, clue, turn))
+    }
+  })
+}
+
 test "a change's examples share a line of the first hint, even three of the longest" {
   street = street_of(["sapasa", "satasa", "sakasa"], ["apataka"])
   made = Village.of([becomes("ptk", "bdg", :vowel, :vowel)], [street]) else panic("it's fair")
