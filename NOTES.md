@@ -68,7 +68,8 @@ None.
 - A wrong name that's called again is answered afresh, by the slate as it then stands. Until then,
   altering the slate leaves the last answer as it is.
 - The first hint has a line for each of the sign's changes, with an example of each letter that the
-  change alters in the sign.
+  change alters in the sign. If in all of those the change only gives letters an earlier form back,
+  the line ends with the simplest example in which it does more.
 - After a wrong name, `?` brings back the last hint before it gives the next.
 - Under 80 columns the picture is left out, and so is `=` from the row of keys, though it still
   works. From 32 rows, the notebook is always in view.

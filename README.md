@@ -73,6 +73,7 @@ An example is "above water" if it's on your street or a higher one, and hard mod
 - You go down only when every house on your street is claimed, and then Enter takes you on. The ending waits for the last street. `--street` can start you lower.
 - A house's hint moves on only when you press `?` there, one step at a time.
 - The first hint's examples are above water, and between them they show each change that the sign needs, on the same letters as in the sign.
+- Each line of the first hint has an example in which its change does more than undo an earlier one, if any example above water is like that. That there always is one, and telling what only undoes a change, are only tested.
 - The second and third hints are made from exactly the changes that the sign needs, in order.
 - If the game says that your wrong name is the old one, or that it begins rightly, that's true. If it tells you to look again at an example, that example is above water.
 - If you have a line of your own on the slate, and the slate's lines turn the sign into the name that you call, you're never told to look again at an example that they fit.

@@ -80,7 +80,8 @@ fn objections(game: Game, name: [u8]) -> List<Objection> {
   })
 }
 
-// For each change that the sign needs, the simplest example of each case that the sign has.
+// For each change that the sign needs, the simplest example of each case that the sign has, and one
+// more if in all of those it only undoes an earlier change.
 pub fn clues(game: Game) -> List<List<Word>> {
   claim every group in result {
     every clue in group { is_example(game.uncovered(), clue) }
@@ -120,6 +121,10 @@ fn clues_to(game: Game, turn: Size) -> List<Word> {
     any clue in result { is_case_shown(game.village.history, clue, turn, case) }
   }
 
+  claim if examples_of(game.uncovered()).any(word => shows_plainly(game, word, turn)) {
+    result.any(clue => shows_plainly(game, clue, turn))
+  }
+
   changes = game.village.history
   examples = examples_of(game.uncovered())
   var found = List<Word>()
@@ -128,6 +133,11 @@ fn clues_to(game: Game, turn: Size) -> List<Word> {
     simplest =
       showing.min_by(word => history.steps(changes, word).size) else panic("a village is fair")
     found.push_unique(simplest)
+  }
+
+  if not found.any(clue => shows_plainly(game, clue, turn)) {
+    plain = examples.filter(word => shows_plainly(game, word, turn))
+    if plain.min_by(word => history.steps(changes, word).size) is some(extra) { found.push(extra) }
   }
 
   found

@@ -1,4 +1,4 @@
-import ./change { becomes, letters }
+import ./change { becomes, letters, one_of, spell }
 import ./fixtures { game_at, street_of }
 import ./village { Village }
 
@@ -41,4 +41,17 @@ test "a change that alters several of the sign's letters has a clue for each, an
   street = street_of(["aka", "ata", "apa"], ["apatapa"])
   made = Village.of([becomes("ptk", "bdg", :vowel, :vowel)], [street]) else panic("it's fair")
   expect clues(Game.new(made)) == [[letters("apa"), letters("ata")]]
+}
+
+test "a clue in which a change only undoes another is joined by a plain one, if there's one" {
+  (other, expected) = each(("mul", "tor mul"), ("mal", "tor"), ("mur", "mur"))
+  changes = [
+    becomes("o", "u"),
+    becomes("t", "c", right: one_of("u")),
+    becomes("u", "o", right: one_of("lr")),
+  ]
+
+  made = Village.of(changes, [street_of(["tor", other], ["fur"])]) else panic("it's fair")
+  expect clues(Game.new(made)).map(line => line.map(clue => spell(clue)).join(" "))
+    == ["{expected}"]
 }
