@@ -27,8 +27,9 @@ None.
 13. If I have a line of my own, and the slate's lines turn the sign into the name that I call, I'm
     never sent to an example that they fit. I'm told how much of the start was right instead.
 14. The slate remarks on two lines that list the same letter as one that changes, and on a setting
-    that names three letters on one side, or two with a condition on the other. A remark depends
-    only on the slate's lines, and is true of every village. The help suggests no such setting.
+    that names three or more letters on one side, or two with a condition on the other. A remark
+    depends only on the slate's lines, and is true of every village. The help suggests no such
+    setting.
 15. Fairness outranks `--hard`. A street keeps an example that it needs, and one may come back. On
     arriving at a street, I'm shown each example that has come back there.
 

@@ -1,5 +1,9 @@
 # Reviews
 
+Nothing below is still open. The ticket "Every example fits, and I'm still wrong" dealt with the
+three bugs and answered the questions, and NOTES.md has the rules that came of it. The list of rude
+words and the small window's warning stay as they are.
+
 ## 2027-01-08, at 4d5179e (after hard mode)
 
 ### What I tried
