@@ -2,16 +2,14 @@
 import ./app { App }
 import ./change { letters, spell }
 import ./excavate { excavate }
+import ./keyboard { down, right, up }
 import ./model
 import ./player {
-  Player, at_first_house, examples_above_water, pairs_in, panel_lines, read_message, read_pairs,
+  Player, at_first_house, examples_above_water, in_village, pairs_in, panel_lines, read_message,
+  read_pairs,
 }
 import ./story
 import ./village { Street, Village }
-
-const up = "\x1b[A"
-const down = "\x1b[B"
-const right = "\x1b[C"
 
 fn top_row(screen: Str) -> Str { screen.lines()[0].trim() }
 
@@ -30,7 +28,7 @@ fn Player.word_list(edit self) -> List<Text> {
 }
 
 test "village 6's first street has four examples in hard mode" {
-  var player = at_first_house(6, 1, is_hard: true)
+  var player = at_first_house(in_village(6, 1, is_hard: true))
   expect top_row(player.look("")).ends_with(" Village 6 · street 1 of 6 · hard")
   expect player.word_list() == [
     "Ridge Road",
@@ -44,14 +42,15 @@ test "village 6's first street has four examples in hard mode" {
 }
 
 test "without hard mode, it has five" {
-  var player = at_first_house(6, 1, is_hard: false)
+  var player = at_first_house(in_village(6, 1))
   expect top_row(player.look("")).ends_with(" Village 6 · street 1 of 6")
   expect read_pairs(player.look(""))[4] == (letters("bihel"), letters("bihal"))
   expect player.slate_after("").contains(" 2 of 5 examples fit")
 }
 
 test "village 6's third street lacks satal, hutebi and bihel, and its fourth has satal back" {
-  var third = at_first_house(6, 3, is_hard: true), fourth = at_first_house(6, 4, is_hard: true)
+  var third = at_first_house(in_village(6, 3, is_hard: true))
+  var fourth = at_first_house(in_village(6, 4, is_hard: true))
   expect pairs_in(third.word_list().join(" ")).map(pair => spell(pair.0)).join(" ")
     == "sewesi sirawi yausai gesnir hiyupa buhahi hubat uraud dehul uraug wanen yaihet teleti pakehe"
   expect third.slate_after("").contains(" 12 of 14 examples fit")
@@ -64,7 +63,7 @@ test "a wrong name isn't answered with an example that's left out" {
   (number, street, sign, name, gone) =
     each((90, 3, "gigago", "gigag", "asaudo → asaut"), (101, 2, "wasagi", "waraji", "wata → "))
   is_hard = each(false, true)
-  var player = at_first_house(number, street, is_hard)
+  var player = at_first_house(in_village(number, street, is_hard))
   player.walk_to(sign)
 
   message = read_message(player.look("{name}\r"))
@@ -84,7 +83,8 @@ fn Player.claim_street(edit self) -> List<Text> {
 }
 
 test "village 50 is played to its end in hard mode, and village 51 is hard too" {
-  var hard = at_first_house(50, 1, is_hard: true), usual = at_first_house(50, 1, is_hard: false)
+  var hard = at_first_house(in_village(50, 1, is_hard: true))
+  var usual = at_first_house(in_village(50, 1))
   for depth, count in ["1 of 4", "4 of 10", "10 of 14", "14 of 19", "20 of 23", "24 of 28"] {
     if depth > 0 { _ = (hard.look("\r\r"), usual.look("\r\r")) }
     expect hard.slate_after("").contains(" {count} examples fit")
@@ -93,17 +93,17 @@ test "village 50 is played to its end in hard mode, and village 51 is hard too" 
 
   expect hard.look("\r").contains("You had 21 of 21 names")
   expect top_row(hard.look("\r")).ends_with(" Village 51 · street 1 of 6 · hard")
-  expect hard.state.game == at_first_house(51, 1, is_hard: true).state.game
+  expect hard.state.game == at_first_house(in_village(51, 1, is_hard: true)).state.game
 }
 
 test "playing down to a street gives the same examples as starting there, with their meanings" {
   set_time_limit(120s)
   number = each(1, 6, 8)
-  var walker = at_first_house(number, 1, is_hard: true)
+  var walker = at_first_house(in_village(number, 1, is_hard: true))
   for street in 1..=6 {
     if street > 1 { _ = walker.look("\r\r") }
-    var starter = at_first_house(number, street, is_hard: true)
-    var usual = at_first_house(number, street, is_hard: false)
+    var starter = at_first_house(in_village(number, street, is_hard: true))
+    var usual = at_first_house(in_village(number, street))
     (rows, usual_rows) = (walker.word_list(), usual.word_list())
     expect rows == starter.word_list() and walker.slate_after("") == starter.slate_after("")
     expect rows.all(row => usual_rows.any(whole => whole.starts_with(row)))
@@ -119,8 +119,8 @@ test "playing down to a street gives the same examples as starting there, with t
 test "the first hint has only examples from the word list, and the other hints are as usual" {
   set_time_limit(120s)
   (number, street) = (each(101, 5, 6, 8), each(1..=6))
-  var hard = at_first_house(number, street, is_hard: true)
-  var usual = at_first_house(number, street, is_hard: false)
+  var hard = at_first_house(in_village(number, street, is_hard: true))
+  var usual = at_first_house(in_village(number, street))
   listed = hard.scroll(down)
   for _ in story.places[street - 1].homes {
     clues = pairs_in(read_message(hard.look("?")))
@@ -137,14 +137,14 @@ fn announcements(screen: Str) -> List<Text> {
 
 test "village 74's fifth street says that pilfab has come back, in hard mode alone" {
   is_hard = each(false, true)
-  var player = Player(App.new(74, excavate(74), 4, is_hard))
+  var player = Player(in_village(74, 5, is_hard))
   expect announcements(player.look("")).join("; ")
     == if is_hard { "Also found on Ridge Road: pilfab → pilfap" } else { "" }
 }
 
 test "played from the top, village 6 announces satal on its fourth street, and nothing else" {
   is_hard = each(false, true)
-  var player = Player(App.new(6, excavate(6), 0, is_hard))
+  var player = Player(in_village(6, 1, is_hard))
   for street in 1..=6 {
     expect announcements(player.look("\r")).join("; ")
       == if is_hard and street == 4 { "Also found on Market Street: satal → hatal" } else { "" }
@@ -196,8 +196,7 @@ test "there's room to announce an example from every higher street, or from just
 
 test "yarod stays, as the one example against a theory that takes k to g by way of y" {
   // It's played as number 1, since its own number cuts the title short, and `look` refuses that.
-  var player = Player(App.new(1, excavate(2446038264172642653), 1, is_hard: true))
-  _ = player.look("\r")
+  var player = at_first_house(App.new(1, excavate(2446038264172642653), 1, is_hard: true))
   _ = player.write_line(1, "p, t, k become b, d, y between vowels")
   slate = player.write_line(2, "y becomes g before e or i")
   expect slate.contains("10 of 11 examples fit") and slate.contains("✗ yarod  → jarod")

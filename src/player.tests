@@ -4,7 +4,9 @@ import extra/tui { Frame }
 import ./app { App }
 import ./change { Word, letters }
 import ./excavate { Number, StreetNumber, excavate }
+import ./fixtures { hamlet }
 import ./game { Game }
+import ./keyboard { escape, right }
 import ./model
 import ./sign_panel
 import ./view
@@ -15,9 +17,17 @@ pub fn Player.new(take state: App, size: (Int, Int) = (80, 24)) -> Player {
   Player { state, session: ui.Session.new(size) }
 }
 
-pub fn at_first_house(number: Number, street: StreetNumber, is_hard: Bool) -> Player {
-  var player = Player(App.new(number, excavate(number), street - 1, is_hard))
-  _ = player.look(if street == 1 { "\r\r" } else { "\r" })
+// The game as --village, --street and --hard start it.
+pub fn in_village(number: Number, street: StreetNumber, is_hard: Bool = false) -> App {
+  App.new(number, excavate(number), street - 1, is_hard)
+}
+
+pub fn in_hamlet(street: StreetNumber) -> App { App.new(1, hamlet(), street - 1) }
+
+// A player who has read the story of a game that has just started, and gone on to the houses.
+pub fn at_first_house(take state: App, size: (Int, Int) = (80, 24)) -> Player {
+  var player = Player(state, size)
+  _ = player.look(if player.state.game.depth == 0 { "\r\r" } else { "\r" })
   player
 }
 
@@ -60,7 +70,7 @@ pub fn Player.look(edit self, keys: Str) -> Text {
 
 pub fn Player.walk_to(edit self, sign: Str) {
   for _ in @state.game.houses {
-    if @look("\x1b[C").contains("║  {sign}  ║") { return }
+    if @look(right).contains("║  {sign}  ║") { return }
   }
 
   panic("the street has no {sign}")
@@ -69,7 +79,7 @@ pub fn Player.walk_to(edit self, sign: Str) {
 // Presses the keys on the slate, and returns what it then shows. It's closed again afterward.
 pub fn Player.slate_after(edit self, keys: Str) -> Text {
   screen = @look("={keys}")
-  _ = @look("\x1b")
+  _ = @look(escape)
   screen
 }
 

@@ -1,10 +1,8 @@
 // Plays whole villages by reading the screen, as a person would. The changes are read back from
 // their English wording, and applied by the plain model.
-import ./app { App }
 import ./change { Change, Context, Shift, Word, letters, spell }
-import ./excavate { excavate }
 import ./model
-import ./player { Player, panel_lines, read_pairs }
+import ./player { Player, in_village, panel_lines, read_pairs }
 
 fn single_letters(words: [Str]) -> Word {
   words.filter(word => word.size == 1).map(word => word[0])
@@ -58,7 +56,7 @@ fn Player.claim_house(edit self) -> List<(Word, Word)> {
 test "the hints claim every house, and the notebook accounts for every word that was shown" {
   set_time_limit(120s)
   number = each(1..=8)
-  var player = Player(App.new(number, excavate(number)), each((80, 24), (68, 23)))
+  var player = Player(in_village(number, 1), each((80, 24), (68, 23)))
   var seen = List<(Word, Word)>()
   _ = player.look("")
   for houses in [3, 4, 4, 4, 3, 3] {

@@ -2,9 +2,10 @@
 import ./change { Change, Context, Word, becomes, lost, max_word_size }
 import ./excavate { excavate }
 import ./fixtures { street_of }
+import ./keyboard
 import ./model
 import ./player {
-  Player, at_first_house, examples_above_water, pairs_in, panel_lines, read_message,
+  Player, at_first_house, examples_above_water, in_village, pairs_in, panel_lines, read_message,
 }
 import ./solver
 import ./village { Village }
@@ -13,12 +14,11 @@ import ./village { Village }
 fn at_each_house(number: Int, is_hard: Bool = false, check: fn(edit Player, Word)) {
   made = excavate(number)
   for depth, street in made.streets {
-    var player = Player(App.new(number, made, depth, is_hard))
-    _ = player.look(if depth == 0 { "\r\r" } else { "\r" })
+    var player = at_first_house(App.new(number, made, depth, is_hard))
     for sign in street.signs {
       expect player.look("").contains("║  {spell(sign)}  ║")
       check(edit player, sign)
-      _ = player.look("\x1b[C")
+      _ = player.look(keyboard.right)
     }
   }
 }
@@ -42,15 +42,15 @@ test "the first hint counts the sign's changes, and has an example in view for e
 }
 
 test "the first hint shows the sign's own letter changing, before the sign's own neighbor" {
-  var at_bohug = Player(App.new(2, excavate(2)))
-  expect read_message(at_bohug.look("\r\r?")).ends_with("Compare: afadog → afadok")
+  var at_bohug = at_first_house(in_village(2, 1))
+  expect read_message(at_bohug.look("?")).ends_with("Compare: afadog → afadok")
 
-  var at_yeyema = Player(App.new(1, excavate(1), 2))
-  expect read_message(at_yeyema.look("\r?")).ends_with("Compare: raukem → raucim")
+  var at_yeyema = at_first_house(in_village(1, 3))
+  expect read_message(at_yeyema.look("?")).ends_with("Compare: raukem → raucim")
 }
 
 test "sipurfur's first hint shows a u becoming o, beside matora, where it only undoes o to u" {
-  var player = at_first_house(1836, 5, is_hard: each(false, true))
+  var player = at_first_house(in_village(1836, 5, is_hard: each(false, true)))
   player.walk_to("sipurfur")
   expect panel_lines(player.look("?"))[4..7]
     == ["nirka → nika", "matora → macora  fulfa → folfa", ""]
@@ -74,8 +74,8 @@ test "each line of the first hint has an example in which its change does someth
 test "a change's examples share a line of the first hint, even three of the longest" {
   street = street_of(["sapasa", "satasa", "sakasa"], ["apataka"])
   made = Village.of([becomes("ptk", "bdg", :vowel, :vowel)], [street]) else panic("it's fair")
-  var player = Player(App.new(1, made))
-  expect player.look("\r\r?").contains("sapasa → sabasa  satasa → sadasa  sakasa → sagasa")
+  var player = at_first_house(App.new(1, made))
+  expect player.look("?").contains("sapasa → sabasa  satasa → sadasa  sakasa → sagasa")
 }
 
 test "the last hint and the claimed house both give each stage of the name, in order" {
@@ -118,7 +118,7 @@ fn slips(rules: [Change]) -> List<List<Change>> {
 // Calls out a wrong name and rubs it out again. Returns the reason that the game gave.
 fn Player.call_wrongly(edit self, name: [u8]) -> Text {
   message = read_message(@look("{spell(name)}\r"))
-  _ = @look("\x7f".repeat(name.size))
+  _ = @look(keyboard.backspace.repeat(name.size))
   message.strip_prefix("Nobody answers to {spell(name)}. ") else panic("it said {message}")
 }
 
@@ -231,7 +231,7 @@ test "all that the game says about a wrong name is true" {
 }
 
 test "garnipe is told how it begins while my line gives it, and else is sent to ipuma" {
-  var player = at_first_house(1, 5, is_hard: false)
+  var player = at_first_house(in_village(1, 5))
   player.walk_to("garnipi")
   expect read_message(player.look("garnipe\r")).ends_with("Look again at ipuma → ibuma")
 
@@ -240,9 +240,9 @@ test "garnipe is told how it begins while my line gives it, and else is sent to 
   expect slate.contains("28 of 28 examples fit")
   expect read_message(player.look("\r")).ends_with("Someone stirs. It does begin with garni.")
 
-  _ = player.slate_after("\x1b[B\x1b[B\x1b[Be\x15p becomes b between vowels\r")
+  _ = player.slate_after("{keyboard.down.repeat(3)}e{keyboard.clear}p becomes b between vowels\r")
   expect read_message(player.look("\r")).ends_with("Look again at ipuma → ibuma")
-  expect player.look("\x7f\x7fbe\r").contains("garnibe ✓")
+  expect player.look("{keyboard.backspace}{keyboard.backspace}be\r").contains("garnibe ✓")
 }
 
 test "bitina is sent to weten, which my line gets wrong, unless hard mode has left that out" {
@@ -251,28 +251,29 @@ test "bitina is sent to weten, which my line gets wrong, unless hard mode has le
     (false, "17 of 18", "Look again at weten → wetin"),
   )
 
-  var player = at_first_house(17, 3, is_hard)
+  var player = at_first_house(in_village(17, 3, is_hard))
   expect player.write_line(1, "e becomes i before m or n or t").contains("{count} examples fit")
   player.walk_to("betena")
   expect player.call_wrongly("bitina").ends_with(answer)
 }
 
 test "fuit is told how it begins, since my line gives it and fits every example" {
-  var player = at_first_house(119, 6, is_hard: false)
+  var player = at_first_house(in_village(119, 6))
   expect player.write_line(1, "w, n are lost between vowels").contains("33 of 33 examples fit")
   player.walk_to("pawunit")
   expect player.call_wrongly("fuit") == "Someone stirs. It does begin with fu."
-  expect player.slate_after("e\x15w is lost between vowels\r").contains("33 of 33 examples fit")
+  expect player.slate_after("e{keyboard.clear}w is lost between vowels\r")
+    .contains("33 of 33 examples fit")
   expect player.look("funit\r").contains("funit ✓")
 }
 
 test "vavoko and aiuteu, which take two lines of my own, aren't sent to an example either" {
-  var at_baboko = at_first_house(145, 2, is_hard: false)
+  var at_baboko = at_first_house(in_village(145, 2))
   _ = at_baboko.slate_after("ay, b become j, v at the start\rab becomes v between vowels\r")
   at_baboko.walk_to("baboko")
   expect at_baboko.call_wrongly("vavoko") == "Even the first letter is different."
 
-  var at_ailtel = at_first_house(4, 3, is_hard: false)
+  var at_ailtel = at_first_house(in_village(4, 3))
   _ = at_ailtel.write_line(1, "l becomes u at the end")
   _ = at_ailtel.write_line(2, "l becomes u before a consonant")
   at_ailtel.walk_to("ailtel")
@@ -282,7 +283,7 @@ test "vavoko and aiuteu, which take two lines of my own, aren't sent to an examp
 test "taide is sent to kogait, which my lines get wrong, unless hard mode has left that out" {
   (is_hard, answer) =
     each((true, "Someone stirs. It does begin with taid."), (false, "Look again at kogait → kogai"))
-  var player = at_first_house(250, 4, is_hard)
+  var player = at_first_house(in_village(250, 4, is_hard))
   _ = player.write_line(2, "u, t are lost at the end")
   slate = player.write_line(6, "t is lost at the end")
   expect slate.contains("19 of 19 examples fit") == is_hard

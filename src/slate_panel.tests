@@ -5,16 +5,11 @@ import ./change { Change, becomes, one_of }
 import ./excavate { Number, StreetNumber, excavate }
 import ./fixtures { hamlet, street_of }
 import ./game { Tally }
+import ./keyboard { backspace, clear, down, escape, home, left, pasted, right, shift_tab, up }
 import ./model
-import ./player { Player }
+import ./player { Player, at_first_house, in_hamlet, in_village }
 import ./reading { read_change }
 import ./village { Village }
-
-const up = "\x1b[A"
-const down = "\x1b[B"
-const right = "\x1b[C"
-const escape = "\x1b"
-const clear = "\x15"  // Ctrl-U
 
 // What's in view on the slate, with each run of spaces as one.
 data Sight {
@@ -46,18 +41,8 @@ fn Sight.misfits(self) -> List<Text> { @examples.filter(row => row.starts_with("
 
 fn Player.see(edit self, keys: Str) -> Sight { read_slate(@look(keys)) }
 
-fn at_first_house(
-  take village: Village,
-  street: StreetNumber,
-  size: (Int, Int) = (80, 24),
-) -> Player {
-  var player = Player(App.new(1, village, street - 1), size)
-  _ = player.press(if street == 1 { "\r\r" } else { "\r" })
-  player
-}
-
 fn at_slate(number: Number, street: StreetNumber) -> Player {
-  var player = at_first_house(excavate(number), street)
+  var player = at_first_house(in_village(number, street))
   _ = player.press("=")
   player
 }
@@ -65,7 +50,7 @@ fn at_slate(number: Number, street: StreetNumber) -> Player {
 // Goes through the examples to this one, and returns its steps.
 fn Player.steps_of(edit self, word: Str) -> List<Text> {
   if @session.focused_name() != "examples" { _ = @press("\t") }
-  var sight = @see("\x1b[H")
+  var sight = @see(home)
   for _ in 0..@state.slate.examples.size {
     if sight.steps[0] == "Steps of {word}" { return sight.steps[1..] }
     sight = @see(down)
@@ -80,7 +65,7 @@ fn model_steps(rules: [Change], word: [u8]) -> List<Text> {
 }
 
 test "the slate starts with the notebook's lines, and lists the misfits first" {
-  var player = at_first_house(hamlet(), 2)
+  var player = at_first_house(in_hamlet(2))
   sight = player.see("=")
   expect sight.lines == ["1. k becomes c before i"] and sight.count == "3 of 5 examples fit"
   expect sight.examples == [
@@ -114,23 +99,23 @@ test "the slate opens on a street that has an unclaimed house, and nowhere else"
 }
 
 test "each house of the first street mentions the slate" {
-  var player = at_first_house(hamlet(), 1, each((80, 24), (68, 23)))
+  var player = at_first_house(in_hamlet(1), each((80, 24), (68, 23)))
   for _ in 0..3 {
     expect player.look(right).contains("Press = to try out a theory on your slate.")
   }
 }
 
 test "Esc returns to just where the player was" {
-  var player = at_first_house(excavate(1), 4)
+  var player = at_first_house(in_village(1, 4))
   before = player.press(each("ab", "ab\r", "??ab", "\tab", "{right}{down}{down}{down}ab"))
   game = player.state.game
-  _ = player.see("=?qb\r{right}\t{down}\x7f=ak is lost\r")
+  _ = player.see("=?qb\r{right}\t{down}{backspace}=ak is lost\r")
   expect player.press(escape) == before and player.state.game == game
   expect player.press("c").contains("→  abc")
 }
 
 test "the slate is the same at any house, after any hint or miss" {
-  var plain = at_first_house(hamlet(), 2), helped = at_first_house(hamlet(), 2)
+  var plain = at_first_house(in_hamlet(2)), helped = at_first_house(in_hamlet(2))
   expect helped.press("{each("???", "tepo\r", "tipo\r", "{right}cim")}=") == plain.press("=")
 }
 
@@ -140,7 +125,7 @@ test "the slate is the same in a village with other signs, deeper streets and hi
     [street_of(["kira", "kano", "soki"], ["kiko"]), street_of(["mara"], ["moki"])],
   ) else panic("it's fair")
 
-  var here = at_first_house(hamlet(), 1), there = at_first_house(other, 1)
+  var here = at_first_house(in_hamlet(1)), there = at_first_house(App.new(1, other))
   for keys in ["=", "a", "k becomes c before i or e\r", "am becomes w\r", "\t{down}"] {
     expect here.press(keys) == there.press(keys)
   }
@@ -170,16 +155,16 @@ test "every example can be picked, in the word list's order, and shows the plain
 }
 
 test "the slate hides the whole page in a large window, and warns of a small one" {
-  var large = at_first_house(hamlet(), 1, each((81, 25), (101, 45), (200, 60)))
+  var large = at_first_house(in_hamlet(1), each((81, 25), (101, 45), (200, 60)))
   screen = large.press("=")
   expect not screen.contains(each("Drowned", "maki", "Esc leave", "~", "Best in"))
 
-  var small = at_first_house(hamlet(), 1, each((79, 24), (80, 23)))
+  var small = at_first_house(in_hamlet(1), each((79, 24), (80, 23)))
   expect small.press("=").contains("Best in a window of 80 by 24")
 }
 
 test "the name's cursor doesn't show through the slate" {
-  var player = at_first_house(hamlet(), 1)
+  var player = at_first_house(in_hamlet(1))
   expect player.frame("ma").cursor is not none and player.frame("=").cursor is none
 }
 
@@ -230,7 +215,7 @@ test "each kind of setting is tried as a real change would be" {
 test "a line is taken in any case and spacing, typed or pasted" {
   line = "B,D,G  becomes P,T,K at the end"
   var player = at_slate(2, 1)
-  sight = player.see("A{each(line, "\x1b[200~{line}\n\x1b[201~")}\r")
+  sight = player.see("A{each(line, pasted("{line}\n"))}\r")
   expect sight.lines == ["1.* B,D,G becomes P,T,K at the end"]
   expect sight.count == "5 of 5 examples fit"
 }
@@ -259,7 +244,7 @@ test "a refused line stays to be corrected, and Esc abandons it" {
 }
 
 test "the longest refusal is shown in full" {
-  var player = at_first_house(hamlet(), 1)
+  var player = at_first_house(in_hamlet(1))
   rest = each("x".repeat(60), "xxxxxxxxxxxxxxxxxxx ".repeat(3).trim() + "x")
   expect player.see("=ak is lost {rest}\r").message.ends_with("not \"{rest}\".")
 }
@@ -278,7 +263,7 @@ test "a line of the notebook can't be altered, and a word can lose every letter"
 }
 
 test "my lines stay from house to house, cost me nothing, and go on the next street" {
-  var player = at_first_house(excavate(1), 1)
+  var player = at_first_house(in_village(1, 1))
   sight = player.see("cis=ak becomes c before i\rak becomes c after i\r")
   expect sight.lines.size == 2 and sight.count == "5 of 5 examples fit"
   expect player.press(escape).contains("║  kiska  ║  →  cis ")
@@ -289,7 +274,7 @@ test "my lines stay from house to house, cost me nothing, and go on the next str
   expect player.see("=") == sight
   _ = player.press(escape)
   expect player.press("cicascib\r").contains("Nobody answers to cicascib.")
-  expect player.press("{"\x7f".repeat(8)}cikascib\r").contains("cikascib ✓")
+  expect player.press("{backspace.repeat(8)}cikascib\r").contains("cikascib ✓")
 
   _ = player.press("\r")
   game = player.state.game
@@ -298,7 +283,7 @@ test "my lines stay from house to house, cost me nothing, and go on the next str
 }
 
 test "the next village starts with a clean slate" {
-  var player = at_first_house(hamlet(), 2)
+  var player = at_first_house(in_hamlet(2))
   _ = player.press("=ae becomes i\r{escape}")
   expect player.press("tipo\r\rcima\r\r\r").contains("Village 2")
   expect player.press("=") == at_slate(2, 1).press("")
@@ -370,7 +355,7 @@ test "lines of 70 characters are shown whole, and every example and step can be 
 }
 
 test "the keys act on the picked line, which a deletion leaves on the slate" {
-  var player = at_first_house(hamlet(), 2)
+  var player = at_first_house(in_hamlet(2))
   _ = player.press("=ao becomes u\rae becomes i\ram is lost\r")
   expect player.see("{up}X").lines[1..] == ["2.* o becomes u", "3.* m is lost"]
   expect player.see("xU").lines == ["1.* o becomes u", "2. k becomes c before i"]
@@ -378,7 +363,7 @@ test "the keys act on the picked line, which a deletion leaves on the slate" {
 }
 
 test "Tab goes round the lines, the examples and the steps, and shows which has the arrows" {
-  var player = at_first_house(hamlet(), 2)
+  var player = at_first_house(in_hamlet(2))
   _ = player.press("=ae becomes i\r")
   for marked in ["✗ kesu → cisu but the lines give kisu", "Steps of kesu", "2.* e becomes i"] {
     expect squeezed(highlighted_text(player.frame("\t"))) == marked
@@ -394,12 +379,12 @@ test "after an alteration, the first example is picked again" {
 
 type Stroke = key(u8) | line(u8) | special(u8) | resize(u8, u8)
 
-const specials = ["\r", "\t", "\x1b[Z", up, down, right, "\x1b[D", "\x7f", clear, escape]
+const specials = ["\r", "\t", shift_tab, up, down, right, left, backspace, clear, escape]
 
 test "nothing on the slate, at any size, alters the game or the notebook's line" (
   strokes: List<Stroke>,
 ) {
-  var player = at_first_house(hamlet(), 2)
+  var player = at_first_house(in_hamlet(2))
   page = player.press("?tip")
   before = player.state
   for stroke in strokes.first_items(40) {
@@ -437,7 +422,7 @@ test "the slate remarks on a setting that no village has, until it's edited" {
   expect involved.message == "No change in this language has a setting as involved as line 4's."
   expect player.see("e{clear}p becomes b between vowels\r").message == usual
 
-  var hard = Player(App.new(17, excavate(17), 2, is_hard: true))
+  var hard = Player(in_village(17, 3, is_hard: true))
   expect hard.see("=ae becomes i before m or n or t\ruuu").message == on_setting(1)
 }
 
@@ -457,12 +442,12 @@ test "the slate remarks on a letter that two of my own lines share" {
     (250, 4, true, "au, t are lost at the end\ruuuat is lost at the end\r", 2, 6, 't'),
   )
 
-  var player = Player(App.new(village, excavate(village), street - 1, is_hard))
+  var player = Player(in_village(village, street, is_hard))
   expect player.see("={keys}").message == on_shared_letter(first, second, letter)
 }
 
 test "a refusal, or the help for writing a line, comes before a remark" {
-  var player = at_first_house(hamlet(), 2)
+  var player = at_first_house(in_hamlet(2))
   expect player.see("=ak is lost\r").message == on_shared_letter(1, 2, 'k')
   expect player.see("a").message.starts_with("Write a change such as")
   expect player.see("k turns c\r").message.starts_with("Expected")
@@ -506,7 +491,7 @@ fn sides_of(at_edge: Str, preposition: Str) -> List<Text> {
 test "the slate remarks on each setting that's involved, and on no other" {
   sides = [each(sides_of("at the start", "after")), each(sides_of("at the end", "before"))]
   setting = sides.filter(side => not side.is_empty()).join(" and ")
-  var player = at_first_house(hamlet(), 2)
+  var player = at_first_house(in_hamlet(2))
   sight = player.see("=ae becomes i {setting}\r")
   expect sight.lines.size == 2
   expect_right_message(player.state.slate, sight)
@@ -526,7 +511,7 @@ const effects = [
 type Work = add(u8) | rewrite(u8) | delete | raise | lower
 
 test "after any work on the slate, it makes a remark just when one is true" (works: List<Work>) {
-  var player = at_first_house(hamlet(), 2)
+  var player = at_first_house(in_hamlet(2))
   _ = player.press("=")
   for work in works.first_items(20) {
     slate = player.state.slate
@@ -546,7 +531,7 @@ test "after any work on the slate, it makes a remark just when one is true" (wor
 }
 
 test "the help for writing a line suggests only settings that draw no remark" {
-  var player = at_first_house(hamlet(), 1)
+  var player = at_first_house(in_hamlet(1))
   endings = player.see("=a").message.cut_text("It can end with").1 else panic("there's no help")
   settings = endings.split('"').list().chunks(2).filter_map(pair => pair.get(1).map(it => "{it}"))
   expect settings.size >= 3

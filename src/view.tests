@@ -1,16 +1,14 @@
 import ./change { spell }
 import ./fixtures { hamlet }
-import ./player { Player }
+import ./keyboard { backspace, down, escape, left, right }
+import ./player { Player, at_first_house, in_hamlet }
 
-const left = "\x1b[D"
-const right = "\x1b[C"
-const backspace = "\x7f"
 const first_street = "maci\r\rcika\r\rcilu\r"
 
 // Starts at the hamlet's first house.
 fn screen_after(keys: Str) -> Text {
-  var player = Player(App.new(1, hamlet()))
-  player.press("\r\r{keys}")
+  var player = at_first_house(in_hamlet(1))
+  player.press(keys)
 }
 
 test "the first street shows its examples and a sign, and nothing from deeper down" {
@@ -44,7 +42,7 @@ test "a claimed house shows each step of its name" {
 }
 
 test "the story leads in, and keys typed during it go nowhere" {
-  var player = Player(App.new(1, hamlet()))
+  var player = Player(in_hamlet(1))
   expect player.press("abc{right}").contains("The drought")
   expect player.press("\rabc{right}").contains("Three roofs")
   expect player.press("\r").contains("The shepherd's hut · 1 of 3")
@@ -73,7 +71,7 @@ test "the notebook has a street's changes only once it's finished, and in their 
 }
 
 test "a tall screen shows the words and the notebook together" {
-  var player = Player(App.new(1, hamlet()), (80, tall_screen))
+  var player = Player(in_hamlet(1), (80, tall_screen))
   expect player.press("\r\r{first_street}").contains(each("kira   → cira", "1. k becomes c"))
 }
 
@@ -93,28 +91,28 @@ test "after a miss, ? brings back the last hint before it gives another" {
 }
 
 test "Esc asks before leaving, and keys for the question aren't typed into the name" {
-  var player = Player(App.new(1, hamlet()))
-  expect player.press("\r\rma\x1b").contains("Leave the village?")
+  var player = Player(in_hamlet(1))
+  expect player.press("\r\rma{escape}").contains("Leave the village?")
   expect player.press("xnci\r").contains("maci ✓") and not player.session.has_quit()
-  _ = player.press("\x1b")
+  _ = player.press(escape)
   _ = player.press("y")
   expect player.session.has_quit()
 }
 
 test "with Caps Lock on, the question on leaving can still be answered" {
-  var player = Player(App.new(1, hamlet()))
-  _ = player.press("\r\rMA\x1b")
+  var player = Player(in_hamlet(1))
+  _ = player.press("\r\rMA{escape}")
   expect player.press("NCI\r").contains("maci ✓")
-  _ = player.press("\x1b")
+  _ = player.press(escape)
   _ = player.press("Y")
   expect player.session.has_quit()
 }
 
 test "wherever the player is, a capital does just what its small letter does" {
   path = each("", "\r", "\r\r", "\r\rx\r", "\r\rmaci\r", "\r\r{first_street}\r\rtipo\r\rcima\r\r")
-  question = each("", "\x1b")
+  question = each("", escape)
   letter = spell([each("abcdefghijklmnopqrstuvwxyz".bytes)])
-  var small = Player(App.new(1, hamlet())), capital = Player(App.new(1, hamlet()))
+  var small = Player(in_hamlet(1)), capital = Player(in_hamlet(1))
   expect small.press("{path}{question}") == capital.press("{path}{question}")
   expect small.press(letter) == capital.press(letter.upper_ascii())
   expect small.session.has_quit() == capital.session.has_quit()
@@ -131,7 +129,7 @@ test "a finished street or village isn't played again on coming back" {
 }
 
 test "a player who comes back has the higher streets' examples and notes" {
-  var player = Player(App.new(1, hamlet(), 1))
+  var player = Player(in_hamlet(2))
   expect player.press("\r").contains(each("║  tepo  ║", "kira   → cira"))
   expect player.press("\t").contains("1. k becomes c before i")
 }
@@ -143,7 +141,7 @@ test "the top row ends in the mode, even after the longest number" {
 }
 
 test "a small window says so, and the game still plays" {
-  var player = Player(App.new(1, hamlet()), (50, 18))
+  var player = Player(in_hamlet(1), (50, 18))
   expect player.press("\r\rmaci\r").contains(each("Best in a window of", "maci ✓"))
 }
 
@@ -162,7 +160,7 @@ type Stroke =
   | resize(u8, u8)
 
 test "no keys and no window size lose a claimed house" (strokes: List<Stroke>) {
-  var player = Player(App.new(1, hamlet())), claimed = 0
+  var player = Player(in_hamlet(1)), claimed = 0
   for stroke in strokes.first_items(40) {
     game = player.state.game
     if player.state.scene is :closing { return }
@@ -174,9 +172,9 @@ test "no keys and no window size lose a claimed house" (strokes: List<Stroke>) {
       :tab => player.session.send_keys("\t")
       :left => player.session.send_keys(left)
       :right => player.session.send_keys(right)
-      :down => player.session.send_keys("\x1b[B")
+      :down => player.session.send_keys(down)
       :erase => player.session.send_keys(backspace)
-      :escape => player.session.send_keys("\x1b")
+      :escape => player.session.send_keys(escape)
       :wait => player.session.advance(1s)
       :resize(columns, rows) => player.session.resize((columns, rows / 4))
     }

@@ -1,9 +1,7 @@
 import ./excavate { excavate }
+import ./keyboard { down, escape, right, up }
 import ./model
-import ./player { Player, examples_above_water, read_pairs }
-
-const up = "\x1b[A"
-const down = "\x1b[B"
+import ./player { Player, examples_above_water, in_village, read_pairs }
 
 test "the arrows reach every example above water and no other, on each street of a whole game" {
   set_time_limit(120s)
@@ -28,11 +26,11 @@ test "the arrows reach every example above water and no other, on each street of
 }
 
 test "at 80 by 24, the first street's examples can be reached from the last, after any other key" {
-  var player = Player(App.new(1, excavate(1), 5))
+  var player = Player(in_village(1, 6))
   first = player.state.game.village.streets[0].examples[0]
   expect not read_pairs(player.look("\r")).any(pair => pair.0 == first)
 
-  for keys in each("", "\t,\t", "\x1b,n", "\x1b,\x1b", "\x1b[C", "ab").split(',') {
+  for keys in each("", "\t,\t", "{escape},n", "{escape},{escape}", right, "ab").split(',') {
     _ = player.look(keys)
   }
 
