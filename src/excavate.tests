@@ -1,6 +1,6 @@
 import ./change { becomes, one_of, spell }
+import ./fairness { examples_of, is_solvable }
 import ./model
-import ./solver
 
 // Each chain in the catalogue opens four of these.
 const sample_size = 32
@@ -44,27 +44,11 @@ fn expect_deducible(made: Village) {
   var examples = List<Word>()
   for street in made.streets {
     examples.extend(street.examples)
-    turns = Set.of(examples.flat_map(word => model.used(made.history, word))).keys().sorted()
     answers = Map.of(examples + street.signs, word => (word, model.evolve(made.history, word)))
-    for rival in rivals.of(turns.map(turn => made.history[turn])) {
+    for rival in rivals.of(model.changes_used(made.history, examples)) {
       if street.signs.all(sign => rival.predicts(sign, answers[sign])) { continue }
       expect examples.any(word => model.evolve(rival.changes, word) != answers[word])
     }
-  }
-}
-
-// A player who trusts the notebook has just one way to name the signs, and it's the right one.
-fn expect_one_reading(made: Village) {
-  rules = made.history
-  var examples = List<Word>(), noted = List<Size>()
-  for street in made.streets {
-    examples = street.examples + examples
-    turns = Set.of(examples.flat_map(word => model.used(rules, word))).keys().sorted()
-    pairs = examples.map(word => (word, model.evolve(rules, word)))
-    notebook = noted.map(turn => rules[turn])
-    readings = solver.readings(notebook, turns.size - noted.size, pairs, street.signs)
-    expect readings.keys() == [street.signs.map(sign => model.evolve(rules, sign))]
-    noted = turns
   }
 }
 
@@ -72,7 +56,10 @@ fn expect_one_reading(made: Village) {
 // example, and misnamed fabofe, fotafu and pobipeg. In 228 and 1087, one change hid another's work.
 test "a solver that's given only the screen finds one name for each sign" {
   set_time_limit(300s)
-  expect_one_reading(excavate(each(List.filled_by(sample_size, i => i + 1) + [95, 111, 228, 1087])))
+  made = excavate(each(List.filled_by(sample_size, i => i + 1) + [95, 111, 228, 1087]))
+  for depth in 0..made.streets.size {
+    expect is_solvable(made, depth, examples_of(made.streets[..depth + 1]))
+  }
 }
 
 test "villages are regular, fair and deducible, and get deeper" {
@@ -102,8 +89,7 @@ test "the order of the changes doesn't matter on the second street" {
   made = excavate(each(1, 2, 3, 4, 5, 6, 7, 8, 71, 1805))
   street = made.streets[1]
   words = street.signs + street.examples + made.streets[0].examples
-  turns = Set.of(words.flat_map(word => model.used(made.history, word))).keys()
-  rules = turns.map(turn => made.history[turn])
+  rules = model.changes_used(made.history, words)
   for word in words {
     expect forms_in_any_order(rules, word).keys() == [model.evolve(made.history, word)]
   }

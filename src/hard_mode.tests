@@ -1,11 +1,7 @@
 import ./change { becomes, one_of, spell }
 import ./excavate { excavate }
+import ./fairness { changes_in_first, examples_of, is_solvable }
 import ./fixtures { street_of }
-import ./model
-import ./solver
-import ./village { Street }
-
-fn examples_of(streets: [Street]) -> List<Word> { streets.flat_map(street => street.examples) }
 
 // The examples that a player lacks on each street, from the top down.
 fn left_out(full: Village) -> List<Text> {
@@ -59,23 +55,6 @@ test "an example stays if it's all that stands between a wrong theory and a wron
   expect left_out(made) == [expected]
 }
 
-fn turns_used(village: Village, streets: Size) -> List<Size> {
-  words = examples_of(village.streets[..streets])
-  Set.of(words.flat_map(word => model.used(village.history, word))).keys().sorted()
-}
-
-// Rules 2 and 7 of NOTES.md, as the plain model and the solver see them, given just these examples.
-fn is_solvable(full: Village, depth: Size, examples: [Word]) -> Bool {
-  (rules, signs) = (full.history, full.streets[depth].signs)
-  if not signs.all(sign => model.prepares_for(rules, examples, sign)) { return false }
-
-  notebook = turns_used(full, depth).map(turn => rules[turn])
-  new_changes = turns_used(full, depth + 1).size - notebook.size
-  seen = examples.reversed().map(word => (word, model.evolve(rules, word)))
-  solver.readings(notebook, new_changes, seen, signs).keys()
-    == [signs.map(sign => model.evolve(rules, sign))]
-}
-
 test "a solver can name every sign, and needs each last example on the street where it appears" {
   set_time_limit(300s)
   full = excavate(each(List.filled_by(32, i => i + 1) + [2446038264172642653, Int.max_value()]))
@@ -102,7 +81,8 @@ test "each street still shows the same changes, so its story and its notes stay 
   thin = thinned(full)
   for depth in 0..full.streets.size {
     for count in [depth, depth + 1] {
-      expect thin.shown_turns(thin.uncovered(depth)[..count]) == turns_used(full, count)
+      turns = thin.shown_turns(thin.uncovered(depth)[..count])
+      expect turns.map(turn => thin.history[turn]) == changes_in_first(full, count)
     }
   }
 }

@@ -49,6 +49,15 @@ pub fn used(rules: [Change], word: [u8]) -> List<Size> {
   turns
 }
 
+// The turns at which any of the words is altered, in order.
+pub fn turns_used(rules: [Change], words: [Word]) -> List<Size> {
+  Set.of(words.flat_map(word => used(rules, word))).keys().sorted()
+}
+
+pub fn changes_used(rules: [Change], words: [Word]) -> List<Change> {
+  turns_used(rules, words).map(turn => rules[turn])
+}
+
 // The most changes in a row that each reach the word only because of the one before.
 pub fn longest_chain(rules: [Change], word: [u8]) -> Int {
   turns = used(rules, word)

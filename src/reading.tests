@@ -67,8 +67,8 @@ test "a refusal says what's wrong" {
   expect refusal(line) == reason
 }
 
-// The ticket's grammar, written out for the letters a and k, in lists of up to three. Each word has
-// one space after it.
+// The grammar that README.md gives under "The slate", written out for the letters a and k, in lists
+// of up to three. Each word has one space after it.
 fn lists_of(size: Size, joint: Str) -> List<Text> {
   if size == 1 { return ["a ", "k "] }
   lists_of(size - 1, joint).flat_map(start => lists_of(1, joint).map(end => "{start}{joint} {end}"))

@@ -94,9 +94,8 @@ test "the last hint and the claimed house both give each stage of the name, in o
 
 // The changes that the examples above water go through, in order.
 fn changes_in_view(game: Game) -> List<Change> {
-  rules = game.village.history
-  turns = examples_above_water(game).keys().flat_map(example => model.used(rules, example.0))
-  Set.of(turns).keys().sorted().map(turn => rules[turn])
+  words = examples_above_water(game).map(example => example.0)
+  model.changes_used(game.village.history, words)
 }
 
 // One change is left out, or is put anywhere in the order, in its own setting or a broad one.

@@ -20,8 +20,7 @@ test "what each street's arrival says about the language is true" {
   rules = made.history
   var known = List<Size>(), arrivals = List<List<Size>>()
   for street in made.streets {
-    turns = street.examples.flat_map(word => model.used(rules, word))
-    new_turns = Set.of(turns).keys().filter(turn => not known.has(turn)).sorted()
+    new_turns = model.turns_used(rules, street.examples).filter(turn => not known.has(turn))
     known.extend(new_turns)
     arrivals.push(new_turns)
   }
