@@ -9,6 +9,7 @@ import ./game { Game }
 import ./keyboard { escape, right }
 import ./model
 import ./sign_panel
+import ./slate_sight { Sight, read_slate }
 import ./view
 
 pub data Player { state: App, session: ui.Session }
@@ -28,6 +29,12 @@ pub fn in_hamlet(street: StreetNumber) -> App { App.new(1, hamlet(), street - 1)
 pub fn at_first_house(take state: App, size: (Int, Int) = (80, 24)) -> Player {
   var player = Player(state, size)
   _ = player.look(if player.state.game.depth == 0 { "\r\r" } else { "\r" })
+  player
+}
+
+pub fn at_slate(number: Number, street: StreetNumber) -> Player {
+  var player = at_first_house(in_village(number, street))
+  _ = player.press("=")
   player
 }
 
@@ -75,6 +82,9 @@ pub fn Player.walk_to(edit self, sign: Str) {
 
   panic("the street has no {sign}")
 }
+
+// Types the keys, and reads the open slate.
+pub fn Player.see(edit self, keys: Str) -> Sight { read_slate(@look(keys)) }
 
 // Presses the keys on the slate, and returns what it then shows. It's closed again afterward.
 pub fn Player.slate_after(edit self, keys: Str) -> Text {

@@ -26,7 +26,7 @@ pub data Draft { at: Size, text: Text }
 const min_columns = 80
 const min_rows = 24
 
-const examples_width = 48
+pub const examples_width = 48
 
 pub fn show(edit slate: Slate, edit visit: Visit, columns: Size, rows: Size) {
   is_small = columns < min_columns or rows < min_rows
