@@ -6,26 +6,10 @@ import ./keyboard { down, right, up }
 import ./model
 import ./player {
   Player, at_first_house, examples_above_water, in_village, pairs_in, panel_lines, read_message,
-  read_pairs,
+  read_pairs, top_row,
 }
 import ./story
 import ./village { Street, Village }
-
-fn top_row(screen: Str) -> Str { screen.lines()[0].trim() }
-
-// Each row of the word list, from top to bottom, with each run of spaces as one.
-fn Player.word_list(edit self) -> List<Text> {
-  _ = @scroll(up)
-  var rows = List<Text>(), screen = ""
-  while @look("") != screen {
-    screen = @look("")
-    below = screen.cut_text("Words, old → modern").1 else panic("there's no word list")
-    for row in panel_lines(below) { rows.push_unique(row.words().list().join(" ")) }
-    _ = @look(down)
-  }
-
-  rows.filter(row => not row.is_empty())
-}
 
 test "village 6's first street has four examples in hard mode" {
   var player = at_first_house(in_village(6, 1, is_hard: true))

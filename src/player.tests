@@ -6,7 +6,7 @@ import ./change { Word, letters }
 import ./excavate { Number, StreetNumber, excavate }
 import ./fixtures { hamlet }
 import ./game { Game }
-import ./keyboard { escape, right }
+import ./keyboard { down, escape, right, up }
 import ./model
 import ./sign_panel
 import ./slate_sight { Sight, read_slate }
@@ -107,6 +107,22 @@ pub fn Player.scroll(edit self, key: Str) -> Set<(Word, Word)> {
     if next == screen { return seen }
     screen = next
   }
+}
+
+pub fn top_row(screen: Str) -> Str { screen.lines()[0].trim() }
+
+// Each row of the word list, from top to bottom, with each run of spaces as one.
+pub fn Player.word_list(edit self) -> List<Text> {
+  _ = @scroll(up)
+  var rows = List<Text>(), screen = ""
+  while @look("") != screen {
+    screen = @look("")
+    below = screen.cut_text("Words, old → modern").1 else panic("there's no word list")
+    for row in panel_lines(below) { rows.push_unique(row.words().list().join(" ")) }
+    _ = @look(down)
+  }
+
+  rows.filter(row => not row.is_empty())
 }
 
 // What's written under the sign, with its lines joined.

@@ -46,6 +46,14 @@ test "the slate remarks on a letter that two of my own lines share" {
   expect player.see("={keys}").message == on_shared_letter(first, second, letter)
 }
 
+test "if two remarks apply, the slate makes the one about the higher line" {
+  var player = at_slate(1, 2)
+  added = player.see("ae becomes i before m or n or t\rak is lost\r")
+  expect added.message == on_setting(2) and added.count == "3 of 11 examples fit"
+  moved = player.see("u")
+  expect moved.message == on_shared_letter(1, 2, 'k') and moved.count == added.count
+}
+
 test "a refusal, or the help for writing a line, comes before a remark" {
   var player = at_first_house(in_hamlet(2))
   expect player.see("=ak is lost\r").message == on_shared_letter(1, 2, 'k')

@@ -237,6 +237,7 @@ test "garnipe is told how it begins while my line gives it, and else is sent to 
   // The name stays typed, and each call goes by the slate as it then stands.
   slate = player.write_line(4, "p becomes b after a vowel and before a or u")
   expect slate.contains("28 of 28 examples fit")
+  expect read_message(player.look("")).ends_with("Look again at ipuma → ibuma")
   expect read_message(player.look("\r")).ends_with("Someone stirs. It does begin with garni.")
 
   _ = player.slate_after("{keyboard.down.repeat(3)}e{keyboard.clear}p becomes b between vowels\r")

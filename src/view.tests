@@ -1,7 +1,7 @@
 import ./change { spell }
 import ./fixtures { hamlet }
-import ./keyboard { backspace, down, escape, left, right }
-import ./player { Player, at_first_house, in_hamlet }
+import ./keyboard { backspace, down, escape, left, pasted, right }
+import ./player { Player, at_first_house, in_hamlet, in_village, read_message, top_row }
 
 const first_street = "maci\r\rcika\r\rcilu\r"
 
@@ -20,6 +20,15 @@ test "the first street shows its examples and a sign, and nothing from deeper do
 test "letters are typed in either case, Backspace takes one off, and other keys do nothing" {
   expect screen_after("M a-1éCx{backspace}i\r").contains("maci ✓")
   expect screen_after("{backspace}\r") == screen_after("")
+}
+
+test "a name stops at nine letters, and can't be pasted" {
+  var player = at_first_house(in_village(1, 1))
+  expect read_message(player.look("abcdefghijk\r"))
+    == "Nobody answers to abcdefghi. Even the first letter is different."
+  _ = player.look(backspace.repeat(9) + pasted("ciska"))
+  expect player.state.typed.is_empty()
+  expect player.look("ciska\r").contains("ciska ✓")
 }
 
 test "a wrong name is refused, and stays to be corrected" {
@@ -137,7 +146,29 @@ test "a player who comes back has the higher streets' examples and notes" {
 test "the top row ends in the mode, even after the longest number" {
   number = each(6, Int.max_value())
   var player = Player(App.new(number, hamlet(), is_hard: true), each((80, 24), (68, 23)))
-  expect player.press("").lines()[0].trim().ends_with(" Village {number} · street 1 of 2 · hard")
+  expect top_row(player.press("")).ends_with(" Village {number} · street 1 of 2 · hard")
+}
+
+test "at 80 columns, the longest number cuts the title short only in hard mode" {
+  (is_hard, title, mode) = each(
+    (false, "Names From the Drowned Village     ", ""),
+    (true, "Names From the Drowned Vil… ", " · hard"),
+  )
+  var player = Player(in_village(Int.max_value(), 1, is_hard))
+  expect top_row(player.press("")) == "{title}Village 9223372036854775807 · street 1 of 6{mode}"
+}
+
+test "at 79 columns, the page drops the picture and the slate's key, and only the slate warns" {
+  var player = at_first_house(in_village(1, 1), (79, 24))
+  expect not player.look("").contains(each("~", "Best in", "= slate"))
+  expect top_row(player.press("=")).contains("Best in a window of 80 by 24")
+}
+
+test "the top row warns of a window under 68 by 23" {
+  (size, warns) = each(((67, 23), true), ((68, 22), true), ((68, 23), false))
+  var player = at_first_house(in_village(1, 1))
+  player.session.resize(size)
+  expect (top_row(player.press("")) == "Best in a window of 80 by 24") == warns
 }
 
 test "a small window says so, and the game still plays" {

@@ -1,7 +1,7 @@
 import ./excavate { excavate }
 import ./keyboard { down, escape, right, up }
 import ./model
-import ./player { Player, examples_above_water, in_village, read_pairs }
+import ./player { Player, at_first_house, examples_above_water, in_village, read_pairs }
 
 test "the arrows reach every example above water and no other, on each street of a whole game" {
   set_time_limit(120s)
@@ -35,4 +35,15 @@ test "at 80 by 24, the first street's examples can be reached from the last, aft
   }
 
   expect player.scroll(down) == examples_above_water(player.state.game)
+}
+
+test "a street's words are listed in order, two to a row, with their meanings" {
+  var player = at_first_house(in_village(1, 5))
+  expect player.word_list()[..5] == [
+    "Mill Race",
+    "kapu → kabu wheel wepa → weba flour",
+    "ipuma → ibuma eel panta → panta reed",
+    "napur → nabur weir gupu → gubu otter",
+    "Bell Square",
+  ]
 }
