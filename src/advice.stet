@@ -1,10 +1,9 @@
 // What the game can tell a player, using only the examples that are above water.
 import ./change { Word }
 import ./game { Game, right_name }
-import ./history { cases, descendant, is_case_shown, is_needed, is_shown }
+import ./history { Pair, cases, descendant, is_case_shown, is_needed, is_shown }
 import ./rivals { Mistake }
 import ./slate { Slate }
-import ./theories { Pair }
 import ./village { Street }
 
 pub type Review =
@@ -64,17 +63,15 @@ data Objection { example: Word, mistake: Mistake, explained_by: (Size, Size) }
 fn objections(game: Game, name: [u8]) -> List<Objection> {
   claim every each in result { is_example(game.uncovered(), each.example) }
 
-  sign = game.sign()
+  called = Pair { word: game.sign(), modern: name }
   known = game.village.shown_turns(game.uncovered()).map(turn => game.village.history[turn])
-  likely = rivals.of(known).filter(rival => rival.predicts(sign, name))
-  guesses = rivals.first_guesses(known).filter(guess => history.modern(guess, sign) == name)
+  likely = rivals.of(known).filter(rival => called.fits(rival.changes))
+  guesses = rivals.first_guesses(known).filter(guess => called.fits(guess))
   examples_of(game.uncovered()).filter_map(example => {
-    modern = game.village.modern(example)
-    refuted = try likely.first_where(rival => not rival.predicts(example, modern))
-    explained_by = (
-      guesses.count(guess => history.modern(guess, example) == modern),
-      likely.count(rival => rival.predicts(example, modern)),
-    )
+    pair = Pair { word: example, modern: game.village.modern(example) }
+    refuted = try likely.first_where(rival => not pair.fits(rival.changes))
+    explained_by =
+      (guesses.count(guess => pair.fits(guess)), likely.count(rival => pair.fits(rival.changes)))
 
     Objection { example, mistake: refuted.mistake, explained_by }
   })

@@ -1,11 +1,11 @@
 // Makes the village that has a given number, by picking signs and examples for each street.
 import random { Rng }
 import ./change { Change, Word }
-import ./history
+import ./history { Pair, Theory }
 import ./lexicon { Entry }
 import ./lineage { Lineage, Role }
 import ./rivals
-import ./theories { Pair, Theory }
+import ./theories
 import ./village { Street, Village }
 
 pub type Number = Int where it >= 1
@@ -187,17 +187,13 @@ fn Dig.take_plain_example(edit self, role: Role, depth: Size) -> Word? {
   @unused.remove(at).word
 }
 
-fn Dig.pairs(self, words: [Word]) -> List<Pair> {
-  words.map(word => Pair { word, modern: history.modern(@changes, word) })
-}
-
 fn Dig.visible(self, examples: [Word], higher: [Street]) -> List<Pair> {
-  @pairs(examples + higher.flat_map(street => street.examples))
+  history.pairs(@changes, examples + higher.flat_map(street => street.examples))
 }
 
 // The theories that slip in one way, even about an older change, fit the examples and miss a sign.
 fn Dig.misreading_rivals(self, signs: [Word], examples: [Pair], depth: Size) -> List<Theory> {
-  asked = @pairs(signs)
+  asked = history.pairs(@changes, signs)
   rivals.of(@revealed(depth)).map(rival => rival.changes).filter(theory => {
     not asked.all(sign => sign.fits(theory)) and examples.all(example => example.fits(theory))
   })
@@ -207,7 +203,7 @@ fn Dig.misreading_rivals(self, signs: [Word], examples: [Pair], depth: Size) -> 
 fn Dig.misreadings(self, signs: [Word], examples: [Pair], depth: Size) -> List<Theory>? {
   notebook = @drawn.cast.filter(each => each.role.street < depth).map(each => each.change)
   new_changes = @drawn.cast.filter(each => each.role.street == depth).map(each => each.change)
-  theories.misreadings(notebook, new_changes, examples, @pairs(signs))
+  theories.misreadings(notebook, new_changes, examples, history.pairs(@changes, signs))
 }
 
 // Adds examples until none of the theories fits them. Returns false if there's no room or no word.

@@ -45,8 +45,9 @@ fn expect_deducible(made: Village) {
   for street in made.streets {
     examples.extend(street.examples)
     answers = Map.of(examples + street.signs, word => (word, model.evolve(made.history, word)))
+    signs = street.signs.map(word => Pair { word, modern: answers[word] })
     for rival in rivals.of(model.changes_used(made.history, examples)) {
-      if street.signs.all(sign => rival.predicts(sign, answers[sign])) { continue }
+      if signs.all(sign => sign.fits(rival.changes)) { continue }
       expect examples.any(word => model.evolve(rival.changes, word) != answers[word])
     }
   }

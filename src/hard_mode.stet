@@ -1,6 +1,6 @@
 // Chooses the examples to leave out of a finished village.
-import ./change { Word }
-import ./theories { Pair }
+import ./history
+import ./theories
 import ./village { Village }
 
 // They can differ only in which last examples are left out, and for how long.
@@ -47,13 +47,9 @@ fn is_settled(village: Village, depth: Size) -> Bool {
   standing = theories.misreadings(
     noted.map(turn => village.history[turn]),
     new_turns.map(turn => village.history[turn]),
-    pairs(village, uncovered.flat_map(street => street.examples)),
-    pairs(village, uncovered[depth].signs),
+    history.pairs(village.history, uncovered.flat_map(street => street.examples)),
+    history.pairs(village.history, uncovered[depth].signs),
   ) else return false
 
   standing.is_empty()
-}
-
-fn pairs(village: Village, words: [Word]) -> List<Pair> {
-  words.map(word => Pair { word, modern: village.modern(word) })
 }

@@ -1,4 +1,4 @@
-import ./change { becomes, one_of, spell }
+import ./change { Word, becomes, one_of, spell }
 import ./excavate { excavate }
 import ./fairness { changes_in_first, examples_of, is_solvable }
 import ./fixtures { street_of }

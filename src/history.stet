@@ -43,6 +43,18 @@ pub fn modern(history: [Change], word: [u8]) -> Word {
   form
 }
 
+// An old word and its modern form.
+pub data Pair { word: Word, modern: Word }
+
+pub fn pairs(history: [Change], words: [Word]) -> List<Pair> {
+  words.map(word => Pair { word, modern: modern(history, word) })
+}
+
+// A history that someone might believe in.
+pub type Theory = List<Change>
+
+pub fn Pair.fits(self, theory: [Change]) -> Bool { modern(theory, @word) == @modern }
+
 pub fn needs(history: [Change], word: [u8], turn: Size) -> Bool {
   require turn < history.size
   claim result == is_needed(history, word, turn)

@@ -2,20 +2,16 @@
 // work it out: kira → cira doesn't say what happens to kano. So a village gets examples that refute
 // these.
 import ./change { Change, Context, Shift, is_vowel }
-import ./history
+import ./history { Theory }
 
 pub type Mistake = wrong_order | missed_change | wrong_setting | lost_too_much
 
 // A history that differs from the true one in one way.
-pub data Rival { mistake: Mistake, changes: List<Change> }
+pub data Rival { mistake: Mistake, changes: Theory }
 
 pub const alphabet = "abcdefghijklmnopqrstuvwxyz"
 
 pub const broad: List<Context> = [:anything, :edge, :vowel, :consonant]
-
-pub fn Rival.predicts(self, word: [u8], modern: [u8]) -> Bool {
-  history.modern(@changes, word) == modern
-}
 
 // Wrong orders come first, then changes that are left out, and then those that are misread.
 pub fn of(truth: [Change]) -> List<Rival> {
@@ -51,8 +47,8 @@ pub fn of(truth: [Change]) -> List<Rival> {
 
 // The guesses that come most easily: one change is left out, or is put anywhere in the order, in
 // its own setting or in one that names no letter.
-pub fn first_guesses(truth: [Change]) -> List<List<Change>> {
-  var found = List<List<Change>>()
+pub fn first_guesses(truth: [Change]) -> List<Theory> {
+  var found = List<Theory>()
   for turn, rule in truth {
     found.push(history.without(truth, turn))
     guesses = broad.flat_map(left => broad.map(right => Change { ..rule, left, right }))

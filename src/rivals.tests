@@ -1,4 +1,5 @@
-import ./change { becomes, lost, one_of }
+import ./change { becomes, letters, lost, one_of }
+import ./history { Pair }
 
 const truth: List<Change> = [
   becomes("e", "i"),
@@ -7,7 +8,8 @@ const truth: List<Change> = [
 ]
 
 fn mistake_behind(word: Str, guess: Str) -> Mistake? {
-  of(truth).first_where(rival => rival.predicts(word, guess))?.mistake
+  called = Pair { word: letters(word), modern: letters(guess) }
+  of(truth).first_where(rival => called.fits(rival.changes))?.mistake
 }
 
 test "the likely wrong readings each have a rival" {

@@ -1,9 +1,8 @@
 // A slate on which the player tries a theory on the examples. It's handed the notebook and the
 // examples, and knows nothing else of the village, so it has nothing to give away.
 import ./change { Change, Word }
-import ./history { descendant }
+import ./history { Pair, Theory, descendant }
 import ./reading { read_change }
-import ./theories { Pair, Theory }
 import ./wording
 
 pub const max_own_lines = 6

@@ -2,16 +2,8 @@
 // streets' changes, and the examples show where some more letters end up. That leaves how they get
 // there: the grouping into changes, the settings and the order. A theory can have all of it wrong.
 import ./change { Change, Context, Shift, Word }
-import ./history
+import ./history { Pair, Theory }
 import ./rivals
-
-// A history that someone might believe in.
-pub type Theory = List<Change>
-
-// An old word and its modern form.
-pub data Pair { word: Word, modern: Word }
-
-pub fn Pair.fits(self, theory: [Change]) -> Bool { history.modern(theory, @word) == @modern }
 
 // Theories that fit every example and misname a sign. The list is empty only if no slate does that
 // which rule 7 of NOTES.md covers. Otherwise it may have just some, so search again after adding an
