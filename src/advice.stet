@@ -1,35 +1,21 @@
 // What the game can tell a player, using only the examples that are above water.
-import ./change { Word }
+import ./above_water { is_example }
 import ./game { Game, right_name }
-import ./history { Pair, cases, descendant, is_case_shown, is_needed, is_shown }
+import ./history { Pair, cases, is_case_shown, is_needed, is_shown }
 import ./rivals { Mistake }
 import ./slate { Slate }
-import ./village { Street }
 
 pub type Review =
   | old_name
   // The name follows from a wrong theory, and this example refutes that theory.
-  | refuted(Mistake, Word)
+  | refuted(Mistake, Pair)
   // There's no example to point to, but the name has so many letters right at its start.
   | right_start(Size)
-
-spec fn is_example(streets: [Street], word: [u8]) -> Bool {
-  any street in streets {
-    any example in street.examples { example == word }
-  }
-}
-
-// The newest street's come first, since those are at the top of the screen.
-fn examples_of(streets: [Street]) -> List<Word> {
-  claim every word in result { is_example(streets, word) }
-
-  streets.reversed().flat_map(street => street.examples)
-}
 
 // Says what's wrong with a name that isn't the sign's modern one.
 pub fn review(game: Game, slate: Slate, name: [u8]) -> Review {
   claim (result is :old_name) == (name == game.sign())
-  claim if result is :refuted(_, example) { is_example(game.uncovered(), example) }
+  claim if result is :refuted(_, example) { is_example(game.village, game.depth, example) }
 
   // The start that's said to be right is right, and is all that's right.
   claim if result is :right_start(size) {
@@ -43,13 +29,12 @@ pub fn review(game: Game, slate: Slate, name: [u8]) -> Review {
   if name == sign { return :old_name }
 
   // Several theories can give one name, so the best example is the one that the fewest explain.
-  found = objections(game, name)
+  called = Pair { word: sign, modern: name }
+  found = objections(game, called)
   if found.min_by(each => each.explained_by) is some(best) {
     // Those theories are only guesses, and the player may have written down another.
     theory = slate.theory()
-    is_explained = slate.has_own_line()
-      and history.modern(theory, sign) == name
-      and history.modern(theory, best.example) == game.village.modern(best.example)
+    is_explained = slate.has_own_line() and called.fits(theory) and best.example.fits(theory)
     if not is_explained { return :refuted(best.mistake, best.example) }
   }
 
@@ -58,20 +43,20 @@ pub fn review(game: Game, slate: Slate, name: [u8]) -> Review {
 
 // An example that refutes a rival which gives the wrong name. `explained_by` counts the first
 // guesses, and then the rivals, that give the name and that the example doesn't refute.
-data Objection { example: Word, mistake: Mistake, explained_by: (Size, Size) }
+data Objection { example: Pair, mistake: Mistake, explained_by: (Size, Size) }
 
-fn objections(game: Game, name: [u8]) -> List<Objection> {
-  claim every each in result { is_example(game.uncovered(), each.example) }
+fn objections(game: Game, called: Pair) -> List<Objection> {
+  claim every each in result { is_example(game.village, game.depth, each.example) }
 
-  called = Pair { word: game.sign(), modern: name }
-  known = game.village.shown_turns(game.uncovered()).map(turn => game.village.history[turn])
+  known = above_water.changes(game.village, game.depth)
   likely = rivals.of(known).filter(rival => called.fits(rival.changes))
   guesses = rivals.first_guesses(known).filter(guess => called.fits(guess))
-  examples_of(game.uncovered()).filter_map(example => {
-    pair = Pair { word: example, modern: game.village.modern(example) }
-    refuted = try likely.first_where(rival => not pair.fits(rival.changes))
-    explained_by =
-      (guesses.count(guess => pair.fits(guess)), likely.count(rival => pair.fits(rival.changes)))
+  game.examples().filter_map(example => {
+    refuted = try likely.first_where(rival => not example.fits(rival.changes))
+    explained_by = (
+      guesses.count(guess => example.fits(guess)),
+      likely.count(rival => example.fits(rival.changes)),
+    )
 
     Objection { example, mistake: refuted.mistake, explained_by }
   })
@@ -79,15 +64,15 @@ fn objections(game: Game, name: [u8]) -> List<Objection> {
 
 // For each change that the sign needs, the simplest example of each case that the sign has, and one
 // more if in all of those it only undoes an earlier change.
-pub fn clues(game: Game) -> List<List<Word>> {
+pub fn clues(game: Game) -> List<List<Pair>> {
   claim every group in result {
-    every clue in group { is_example(game.uncovered(), clue) }
+    every clue in group { is_example(game.village, game.depth, clue) }
   }
 
   claim every turn in 0..game.village.history.size {
     if is_needed(game.village.history, game.sign(), turn) {
       any group in result {
-        any clue in group { is_shown(game.village.history, clue, turn) }
+        any clue in group { is_shown(game.village.history, clue.word, turn) }
       }
     }
   }
@@ -96,14 +81,14 @@ pub fn clues(game: Game) -> List<List<Word>> {
   claim every turn in 0..game.village.history.size {
     every case in cases(game.village.history, game.sign(), turn) {
       any group in result {
-        any clue in group { is_case_shown(game.village.history, clue, turn, case) }
+        any clue in group { is_case_shown(game.village.history, clue.word, turn, case) }
       }
     }
   }
 
   // A change's own line shows it plainly, if any example above water does.
   claim every at, step in history.steps(game.village.history, game.sign()) {
-    if examples_of(game.uncovered()).any(word => shows_plainly(game, word, step.turn)) {
+    if game.examples().any(each => shows_plainly(game, each, step.turn)) {
       result[at].any(clue => shows_plainly(game, clue, step.turn))
     }
   }
@@ -111,60 +96,50 @@ pub fn clues(game: Game) -> List<List<Word>> {
   history.steps(game.village.history, game.sign()).map(step => clues_to(game, step.turn))
 }
 
-fn clues_to(game: Game, turn: Size) -> List<Word> {
+fn clues_to(game: Game, turn: Size) -> List<Pair> {
   require turn < game.village.history.size
-  claim every clue in result { is_example(game.uncovered(), clue) }
+  claim every clue in result { is_example(game.village, game.depth, clue) }
   claim every case in cases(game.village.history, game.sign(), turn) {
-    any clue in result { is_case_shown(game.village.history, clue, turn, case) }
+    any clue in result { is_case_shown(game.village.history, clue.word, turn, case) }
   }
 
-  claim if examples_of(game.uncovered()).any(word => shows_plainly(game, word, turn)) {
+  claim if game.examples().any(each => shows_plainly(game, each, turn)) {
     result.any(clue => shows_plainly(game, clue, turn))
   }
 
   changes = game.village.history
-  examples = examples_of(game.uncovered())
-  var found = List<Word>()
+  examples = game.examples()
+  var found = List<Pair>()
   for case in cases(changes, game.sign(), turn) {
-    showing = examples.filter(word => history.shows_case(changes, word, turn, case))
+    showing = examples.filter(each => history.shows_case(changes, each.word, turn, case))
     simplest =
-      showing.min_by(word => history.steps(changes, word).size) else panic("a village is fair")
+      showing.min_by(each => history.steps(changes, each.word).size) else panic("a village is fair")
     found.push_unique(simplest)
   }
 
   if not found.any(clue => shows_plainly(game, clue, turn)) {
-    plain = examples.filter(word => shows_plainly(game, word, turn))
-    if plain.min_by(word => history.steps(changes, word).size) is some(extra) { found.push(extra) }
+    plain = examples.filter(each => shows_plainly(game, each, turn))
+    if plain.min_by(each => history.steps(changes, each.word).size) is some(extra) {
+      found.push(extra)
+    }
   }
 
   found
 }
 
 // An example in which a change only undoes another doesn't look like one of that change.
-fn shows_plainly(game: Game, word: [u8], turn: Size) -> Bool {
+fn shows_plainly(game: Game, example: Pair, turn: Size) -> Bool {
   changes = game.village.history
-  history.shows(changes, word, turn) and history.does_more_than_undo(changes, word, turn)
-}
-
-// The turns of the changes that the finished streets have shown. The present street's are still for
-// the player to find.
-pub fn settled_turns(game: Game) -> List<Size> {
-  finished = if game.is_street_home() { game.depth + 1 } else { game.depth }
-  game.village.shown_turns(game.uncovered()[..finished])
+  history.shows(changes, example.word, turn)
+    and history.does_more_than_undo(changes, example.word, turn)
 }
 
 // The slate as it is before the player has written on it.
 pub fn fresh_slate(game: Game) -> Slate {
-  claim result.theory() == settled_turns(game).map(turn => game.village.history[turn])
-  claim every example in result.examples {
-    is_example(game.uncovered(), example.word)
-      and example.modern == descendant(game.village.history, example.word)
-  }
+  claim result.theory() == game.notebook()
+  claim every example in result.examples { is_example(game.village, game.depth, example) }
 
-  Slate(
-    settled_turns(game).map(turn => game.village.history[turn]),
-    examples_of(game.uncovered()).map(word => Pair { word, modern: game.village.modern(word) }),
-  )
+  Slate(game.notebook(), game.examples())
 }
 
 fn shared_start(one: [u8], other: [u8]) -> Size {

@@ -55,7 +55,7 @@ pub spec fn is_misled(state: App) -> Bool {
     and miss.review is :refuted(_, example)
     and (any line in state.slate.lines { line.is_own })
     and descendant(theory, state.game.sign()) == miss.name
-    and descendant(theory, example) == descendant(state.game.village.history, example)
+    and descendant(theory, example.word) == descendant(state.game.village.history, example.word)
 }
 
 // The opening is only for a player who starts at the top.

@@ -1,7 +1,12 @@
 // A small village whose words the tests can spell out.
 import ./change { becomes, letters, one_of }
 import ./game { Game }
+import ./history { Pair }
 import ./village { Street, Village }
+
+pub fn pair(word: Str, modern: Str) -> Pair {
+  Pair { word: letters(word), modern: letters(modern) }
+}
 
 pub fn street_of(examples: [Str], signs: [Str]) -> Street {
   Street { examples: examples.map(word => letters(word)), signs: signs.map(word => letters(word)) }

@@ -1,6 +1,7 @@
 // A player's progress through one village. This module knows nothing about the screen.
-import ./change { Word }
-import ./history { cases, descendant, is_case_shown, is_needed, is_shown }
+import ./above_water
+import ./change { Change, Word }
+import ./history { Pair, cases, descendant, is_case_shown, is_needed, is_shown }
 import ./village { Street, Village }
 
 // How much help the player has asked for at a house.
@@ -60,16 +61,23 @@ pub fn Game.new(take village: Village, depth: Size = 0) -> Game {
 
 fn empty_houses(street: Street) -> List<House> { List.filled(street.signs.size, House {}) }
 
-// The streets that are above water, with just the examples that the player can see.
-pub fn Game.uncovered(self) -> List<Street> { @village.uncovered(@depth) }
+// The examples that the player can see, in the word list's order.
+pub fn Game.examples(self) -> List<Pair> { above_water.examples(@village, @depth) }
+
+// The changes that the finished streets have shown, the earliest first. The present street's are
+// for the player to find, until its families are home.
+pub fn Game.notebook(self) -> List<Change> {
+  if @is_street_home() { return above_water.changes(@village, @depth) }
+  above_water.noted_changes(@village, @depth)
+}
 
 // The old name that the player is being asked about.
 pub fn Game.sign(self) -> Word {
   // Each change that it needs shows in an example that the player can see.
   claim every turn in 0..@village.history.size {
     if is_needed(@village.history, result, turn) {
-      any street in @uncovered() {
-        any example in street.examples { is_shown(@village.history, example, turn) }
+      any words in above_water.words_by_street(@village, @depth) {
+        any example in words { is_shown(@village.history, example, turn) }
       }
     }
   }
@@ -77,8 +85,8 @@ pub fn Game.sign(self) -> Word {
   // So does each case of such a change.
   claim every turn in 0..@village.history.size {
     every case in cases(@village.history, result, turn) {
-      any street in @uncovered() {
-        any example in street.examples { is_case_shown(@village.history, example, turn, case) }
+      any words in above_water.words_by_street(@village, @depth) {
+        any example in words { is_case_shown(@village.history, example, turn, case) }
       }
     }
   }

@@ -28,9 +28,10 @@ test "the street wraps around, and the walk to an empty house passes claimed one
 test "the water falls only when the whole street is home, and stops at the bottom" {
   var game = Game.new(hamlet())
   game.call_all(["maci", "cika"])
-  expect not game.descend() and game.uncovered().size == 1
+  expect not game.descend() and game.depth == 0 and game.examples().size == 3
   game.call_all(["cilu"])
-  expect not game.is_finished() and game.descend() and game.uncovered().size == 2
+  expect not game.is_finished() and game.descend()
+  expect game.depth == 1 and game.examples().size == 5
   game.call_all(["tipo", "cima"])
   expect game.is_finished() and not game.descend()
 }

@@ -1,4 +1,5 @@
 // Chooses the examples to leave out of a finished village.
+import ./above_water
 import ./history
 import ./theories
 import ./village { Village }
@@ -41,14 +42,12 @@ fn leaving_out(village: Village, higher: Size, depth: Size) -> Village? {
 
 // Whether each theory that follows the notebook and fits the examples names this street's signs.
 fn is_settled(village: Village, depth: Size) -> Bool {
-  uncovered = village.uncovered(depth)
-  noted = village.shown_turns(uncovered[..depth])
-  new_turns = village.shown_turns(uncovered).filter(turn => not noted.has(turn))
+  notebook = above_water.noted_changes(village, depth)
   standing = theories.misreadings(
-    noted.map(turn => village.history[turn]),
-    new_turns.map(turn => village.history[turn]),
-    history.pairs(village.history, uncovered.flat_map(street => street.examples)),
-    history.pairs(village.history, uncovered[depth].signs),
+    notebook,
+    above_water.changes(village, depth).filter(rule => not notebook.has(rule)),
+    above_water.examples(village, depth),
+    history.pairs(village.history, village.streets[depth].signs),
   ) else return false
 
   standing.is_empty()

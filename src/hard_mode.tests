@@ -3,11 +3,15 @@ import ./excavate { excavate }
 import ./fairness { changes_in_first, examples_of, is_solvable }
 import ./fixtures { street_of }
 
+fn words_at(village: Village, depth: Size) -> List<Word> {
+  above_water.words_by_street(village, depth).flat_map(words => words)
+}
+
 // The examples that a player lacks on each street, from the top down.
 fn left_out(full: Village) -> List<Text> {
   thin = thinned(full)
   List.filled_by(full.streets.size, depth => {
-    kept = examples_of(thin.uncovered(depth))
+    kept = words_at(thin, depth)
     gone = examples_of(full.streets[..depth + 1]).filter(word => not kept.has(word))
     gone.map(word => spell(word)).join(" ")
   })
@@ -61,7 +65,7 @@ test "a solver can name every sign, and needs each last example on the street wh
   thin = thinned(full)
   var earlier = List<Word>()
   for depth in 0..full.streets.size {
-    examples = examples_of(thin.uncovered(depth))
+    examples = words_at(thin, depth)
     expect is_solvable(full, depth, examples)
     expect earlier.all(word => examples.has(word))
     for street in full.streets[..depth + 1] {
@@ -80,9 +84,7 @@ test "each street still shows the same changes, so its story and its notes stay 
   full = excavate(each(1..=32))
   thin = thinned(full)
   for depth in 0..full.streets.size {
-    for count in [depth, depth + 1] {
-      turns = thin.shown_turns(thin.uncovered(depth)[..count])
-      expect turns.map(turn => thin.history[turn]) == changes_in_first(full, count)
-    }
+    expect above_water.noted_changes(thin, depth) == changes_in_first(full, depth)
+    expect above_water.changes(thin, depth) == changes_in_first(full, depth + 1)
   }
 }

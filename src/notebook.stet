@@ -1,25 +1,24 @@
 // The changes that the player has already worked out, so that they needn't be kept in mind.
 import extra/term_ui as ui
 import extra/tui { Run }
-import ./advice
 import ./game { Game }
 import ./styles
 import ./wording
 
 pub fn show(game: Game, height: ui.Length) {
-  turns = advice.settled_turns(game)
+  notes = game.notebook()
   ui.panel("Notebook, earliest change first", height: height, padding: (1, 0), () => {
-    if turns.is_empty() {
+    if notes.is_empty() {
       ui.text(
         "Each street's changes are written here once its families are home.",
         style: styles.muted,
       )
     }
 
-    for at, turn in turns {
+    for at, note in notes {
       ui.styled_text([
         Run { text: "{at + 1}. ", style: styles.muted },
-        Run { text: wording.describe(game.village.history[turn]) },
+        Run { text: wording.describe(note) },
       ])
     }
   })

@@ -1,5 +1,5 @@
-import ./change { becomes, letters, lost, one_of }
-import ./history { Pair }
+import ./change { becomes, lost, one_of }
+import ./fixtures { pair }
 
 const truth: List<Change> = [
   becomes("e", "i"),
@@ -8,8 +8,7 @@ const truth: List<Change> = [
 ]
 
 fn mistake_behind(word: Str, guess: Str) -> Mistake? {
-  called = Pair { word: letters(word), modern: letters(guess) }
-  of(truth).first_where(rival => called.fits(rival.changes))?.mistake
+  of(truth).first_where(rival => pair(word, guess).fits(rival.changes))?.mistake
 }
 
 test "the likely wrong readings each have a rival" {

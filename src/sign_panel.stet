@@ -5,7 +5,7 @@ import ./advice
 import ./app { App, Miss }
 import ./change { spell }
 import ./game { Game }
-import ./history
+import ./history { Pair }
 import ./rivals { Mistake }
 import ./story
 import ./styles
@@ -24,7 +24,7 @@ pub fn show(state: App) {
       ui.label("")
       ui.text(home.welcome)
     } else if state.miss is some(miss) {
-      explain(game, miss)
+      explain(miss)
     } else {
       prompt(game, home)
     }
@@ -64,7 +64,7 @@ fn prompt(game: Game, home: story.Home) {
     :examples => {
       ui.text("This name went through {steps.size.with_noun("change", "changes")}. Compare:")
       for group in advice.clues(game) {
-        ui.styled_text(group.map(clue => pair(game, clue)).join([Run { text: "  " }]))
+        ui.styled_text(group.map(clue => pair(clue)).join([Run { text: "  " }]))
       }
     }
     :changes => {
@@ -88,25 +88,25 @@ table nudge(mistake: Mistake) -> Str {
   :lost_too_much => "Only certain letters are lost."
 }
 
-fn explain(game: Game, miss: Miss) {
+fn explain(miss: Miss) {
   ui.text("Nobody answers to {spell(miss.name)}.", style: styles.warning)
   ui.label("")
   match miss.review {
     :old_name => ui.text("That's the old name. Nobody has said it that way for centuries.")
     :refuted(mistake, example) => {
       ui.text(nudge(mistake))
-      ui.styled_text([Run { text: "Look again at " }] + pair(game, example))
+      ui.styled_text([Run { text: "Look again at " }] + pair(example))
     }
     :right_start(0) => ui.text("Even the first letter is different.")
     :right_start(size) => ui.text("Someone stirs. It does begin with {spell(miss.name[..size])}.")
   }
 }
 
-pub fn pair(game: Game, word: [u8]) -> List<Run> {
+pub fn pair(example: Pair) -> List<Run> {
   [
-    Run { text: spell(word), style: styles.old_word },
+    Run { text: spell(example.word), style: styles.old_word },
     Run { text: " → ", style: styles.muted },
-    Run { text: spell(game.village.modern(word)), style: styles.modern_word },
+    Run { text: spell(example.modern), style: styles.modern_word },
   ]
 }
 

@@ -1,6 +1,7 @@
 // How the screen is laid out, and what each key does.
 import extra/term_ui as ui
 import extra/tui { Event, Run }
+import ./above_water
 import ./app { App, is_misled, is_same_but_for_slate }
 import ./change { max_word_size }
 import ./game { Game, keeps_progress, right_name }
@@ -131,14 +132,14 @@ const returns_that_fit = 2
 
 fn arrival(game: Game) {
   place = story.places[game.depth]
-  returns = game.village.returns(game.depth)
+  returns = above_water.returns(game.village, game.depth)
   height = sign_panel.height + max(returns.size - returns_that_fit, 0)
   ui.panel(place.name, height: :fixed(height), gap: 1, padding: (1, 1), () => {
     ui.text(place.arrival)
     ui.column(() => {
       for each in returns {
         lead = Run { text: "Also found on {story.places[each.depth].name}: " }
-        ui.styled_text([lead] + sign_panel.pair(game, each.example))
+        ui.styled_text([lead] + sign_panel.pair(each.example))
       }
     })
   })

@@ -119,42 +119,3 @@ pub fn Village.modern(self, word: [u8]) -> Word {
 
   history.modern(@history, word)
 }
-
-// The streets that are above water at this depth, without the examples that are left out there.
-pub fn Village.uncovered(self, depth: Size) -> List<Street> {
-  require depth < @streets.size
-  claim result.size == depth + 1
-  claim every at, street in result { street.examples == @streets[at].examples_at(depth) }
-
-  @streets[..depth + 1].map(street => {
-    Street { examples: street.examples_at(depth), signs: street.signs }
-  })
-}
-
-// An example that hard mode brings back, and the depth of the street that it belongs to.
-pub data Return { depth: Size, example: Word }
-
-// The examples of higher streets that a player has at this depth, and lacked on the street before.
-pub fn Village.returns(self, depth: Size) -> List<Return> {
-  require depth < @streets.size
-
-  var found = List<Return>()
-  for higher, street in @streets[..depth] {
-    for example in street.examples_at(depth)[street.examples_at(depth - 1).size..] {
-      found.push(Return { depth: higher, example })
-    }
-  }
-
-  found
-}
-
-// The turns of the changes that these streets' examples show, in order.
-pub fn Village.shown_turns(self, streets: [Street]) -> List<Size> {
-  examples = streets.flat_map(street => street.examples)
-  var turns = List<Size>()
-  for turn in 0..@history.size {
-    if examples.any(word => history.shows(@history, word, turn)) { turns.push(turn) }
-  }
-
-  turns
-}

@@ -21,18 +21,6 @@ test "an example that's left out counts only from the street where it's back" {
   expect (made is not none) == is_in_time
 }
 
-test "the uncovered streets lack an example for as long as it's left out" {
-  top = street_of(["kira", "soki"], ["maki"])
-  bottom = street_of(["mela", "kesu"], ["kema"])
-  made = Village.of(two_changes, [
-    Street { ..top, last_shown_from: 1 },
-    Street { ..bottom, last_shown_from: 2 },
-  ]) else panic("it's fair")
-
-  expect made.uncovered(0) == [street_of(["kira"], ["maki"])]
-  expect made.uncovered(1) == [top, street_of(["mela"], ["kema"])]
-}
-
 test "a change that another one sets off has to be shown too" {
   expect Village.of(two_changes, [street_of(["mela", "kano"], ["kema"])]) is none
 }
