@@ -1,5 +1,5 @@
 // The state of the interface, and what the player can do to it.
-import ./advice { Review }
+import ./above_water { is_example }
 import ./change { Word, max_word_size }
 import ./excavate { Number, excavate }
 import ./game { Game, keeps_progress, right_name }
@@ -9,6 +9,7 @@ import ./picture { Weather }
 import ./slate { Slate }
 import ./slate_panel { Visit }
 import ./village { Village }
+import ./wrong_name { Review }
 
 pub type Scene = opening | arrival | house | closing
 
@@ -73,10 +74,18 @@ pub fn App.new(
   App {
     number,
     is_hard,
-    slate: advice.fresh_slate(game),
+    slate: fresh_slate(game),
     game,
     scene: if depth == 0 { :opening } else { :arrival },
   }
+}
+
+// The slate as it is before the player has written on it.
+pub fn fresh_slate(game: Game) -> Slate {
+  claim result.theory() == game.notebook()
+  claim every example in result.examples { is_example(game.village, game.depth, example) }
+
+  Slate(game.notebook(), game.examples())
 }
 
 // The village and the street, counted from 1, at which to carry on another time.
@@ -145,7 +154,7 @@ fn App.leave_house(edit self) {
     @scene = :closing
   } else if @game.descend() {
     (@scene, @shows_notebook) = (:arrival, false)
-    @slate = advice.fresh_slate(@game)
+    @slate = fresh_slate(@game)
   } else {
     @game.walk_to_empty_house()
   }
@@ -158,7 +167,7 @@ fn App.call_out(edit self) {
     @start_afresh()
     if @game.is_street_home() { @shows_notebook = true }
   } else {
-    @miss = Miss { name: @typed, review: advice.review(@game, @slate, @typed) }
+    @miss = Miss { name: @typed, review: wrong_name.review(@game, @slate, @typed) }
   }
 }
 

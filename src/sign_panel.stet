@@ -1,9 +1,9 @@
 // The house that the player stands at: its sign, the name being typed, and what came of it.
 import extra/term_ui as ui
 import extra/tui { Frame, Run }
-import ./advice
 import ./app { App, Miss }
 import ./change { spell }
+import ./first_hint
 import ./game { Game }
 import ./history { Pair }
 import ./rivals { Mistake }
@@ -63,7 +63,7 @@ fn prompt(game: Game, home: story.Home) {
     }
     :examples => {
       ui.text("This name went through {steps.size.with_noun("change", "changes")}. Compare:")
-      for group in advice.clues(game) {
+      for group in first_hint.clues(game) {
         ui.styled_text(group.map(clue => pair(clue)).join([Run { text: "  " }]))
       }
     }

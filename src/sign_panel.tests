@@ -294,7 +294,7 @@ test "taide is sent to kogait, which my lines get wrong, unless hard mode has le
 // Puts the theory on a fresh slate, if it's the notebook with some more lines among its own.
 fn Player.write_theory(edit self, theory: [Change]) -> Bool {
   edit slate = @state.slate
-  slate = advice.fresh_slate(@state.game)
+  slate = app.fresh_slate(@state.game)
   notebook = slate.theory()
   if theory.filter(rule => notebook.has(rule)) != notebook { return false }
   for at, rule in theory {
@@ -329,7 +329,7 @@ test "the slate alters just the answers that would send me to an example that my
     right = model.evolve(rules, sign)
     theories = doubled(rules) + slips(rules)
     names = Set.of(theories.map(theory => model.evolve(theory, sign))).keys()
-    player.state.slate = advice.fresh_slate(player.state.game)
+    player.state.slate = app.fresh_slate(player.state.game)
     usual = Map.of(names.filter(name => name != right and not name.is_empty()), name => {
       (name, player.call_wrongly(name))
     })

@@ -1,5 +1,5 @@
-// A slate on which the player tries a theory on the examples. It's handed the notebook and the
-// examples, and knows nothing else of the village, so it has nothing to give away.
+// A slate on which the player tries a theory on the examples. `app.fresh_slate` hands it the
+// notebook and the examples. It knows nothing else of the village, so it has nothing to give away.
 import ./change { Change, Word }
 import ./history { Pair, Theory, descendant }
 import ./reading { read_change }

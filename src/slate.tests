@@ -1,4 +1,4 @@
-import ./advice
+import ./app { fresh_slate }
 import ./change { becomes, letters, lost, one_of, spell }
 import ./fixtures { game_at }
 import ./model
@@ -8,16 +8,16 @@ fn texts(slate: Slate) -> List<Text> { slate.lines.map(line => line.text) }
 fn outcomes(slate: Slate) -> List<Text> { slate.trials().map(trial => spell(trial.outcome)) }
 
 test "a street's slate has the notebook's lines and the examples above water, misfits first" {
-  first = advice.fresh_slate(game_at("maki"))
+  first = fresh_slate(game_at("maki"))
   expect first.lines.is_empty() and outcomes(first) == ["kira", "soki", "kano"]
 
-  second = advice.fresh_slate(game_at("tepo"))
+  second = fresh_slate(game_at("tepo"))
   expect texts(second) == ["k becomes c before i"] and not second.is_own(0)
   expect outcomes(second) == ["mela", "kesu", "cira", "kano", "soci"]
 }
 
 test "a new line goes last, and where it stands decides what it feeds" {
-  var slate = advice.fresh_slate(game_at("tepo"))
+  var slate = fresh_slate(game_at("tepo"))
   slate.add("  E becomes   i ")
   expect texts(slate) == ["k becomes c before i", "E becomes i"]
   expect outcomes(slate) == ["kisu", "mila", "cira", "kano", "soci"]
@@ -26,7 +26,7 @@ test "a new line goes last, and where it stands decides what it feeds" {
 }
 
 test "a line that's refused leaves the slate as it was" {
-  var slate = advice.fresh_slate(game_at("maki"))
+  var slate = fresh_slate(game_at("maki"))
   slate.add("k becomes c")
   before = slate
   expect slate.add("k turns c") fails :expected(_, _)
