@@ -1,6 +1,7 @@
 // What makes a theory one of a kind that no village has. The examples needn't rule such a theory
 // out, so the slate says so instead. Nothing here is handed a village, or even its examples.
-import ./change { Change, Context }
+import ./change { Change }
+import ./setting { is_involved }
 
 // Lines are counted from 0.
 pub type Remark =
@@ -41,16 +42,6 @@ pub fn on(lines: [Change]) -> Remark? {
   }
 
   none
-}
-
-fn is_involved(rule: Change) -> Bool {
-  names_too_many(rule.left, rule.right) or names_too_many(rule.right, rule.left)
-}
-
-// A side can name two different letters, but only if the other side has no condition.
-fn names_too_many(side: Context, other: Context) -> Bool {
-  :one_of(choices) = side else return false
-  Set.of(choices).size > if other is :anything { 2 } else { 1 }
 }
 
 pub fn Remark.text(self) -> Text {

@@ -3,6 +3,7 @@
 // these.
 import ./change { Change, Context, Shift, is_vowel }
 import ./history { Theory }
+import ./setting { broad }
 
 pub type Mistake = wrong_order | missed_change | wrong_setting | lost_too_much
 
@@ -10,8 +11,6 @@ pub type Mistake = wrong_order | missed_change | wrong_setting | lost_too_much
 pub data Rival { mistake: Mistake, changes: Theory }
 
 pub const alphabet = "abcdefghijklmnopqrstuvwxyz"
-
-pub const broad: List<Context> = [:anything, :edge, :vowel, :consonant]
 
 // Wrong orders come first, then changes that are left out, and then those that are misread.
 pub fn of(truth: [Change]) -> List<Rival> {

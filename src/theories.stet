@@ -1,9 +1,10 @@
 // Searches for the theories that a player could hold on a street. The notebook gives the higher
 // streets' changes, and the examples show where some more letters end up. That leaves how they get
 // there: the grouping into changes, the settings and the order. A theory can have all of it wrong.
-import ./change { Change, Context, Shift, Word }
+import ./change { Change, Shift, Word }
 import ./history { Pair, Theory }
 import ./rivals
+import ./setting
 
 // Theories that fit every example and misname a sign. The list is empty only if no slate does that
 // which rule 7 of NOTES.md covers. Otherwise it may have just some, so search again after adding an
@@ -175,47 +176,11 @@ fn Search.extend(edit self, theory: [Change], forms: [Word], notes: [Change], gr
 
   group = groups.first() else return
   later = (notes + groups[1..]).flat_map(each => each.shifts)
-  for rule in in_each_setting(group, forms) {
+  for rule in setting.each_plain(group, forms) {
     if @advance(forms, rule, later) is some(next) {
       @extend(theory + [copy rule], next, notes, groups[1..])
     }
   }
-}
-
-// The group in every setting that's shaped like the catalogue's: at most one condition on each
-// side, or either of two letters on one. A letter that's never beside the group's in these forms
-// would make no difference, so it's left out.
-fn in_each_setting(group: Change, forms: [Word]) -> List<Change> {
-  (before, after) = (neighbors(group, forms, -1), neighbors(group, forms, 1))
-  rights = single_conditions(after)
-  single_conditions(before).flat_map(left => rights.map(right => Change { ..group, left, right }))
-    + either_of_two(before).map(left => Change { ..group, left })
-    + either_of_two(after).map(right => Change { ..group, right })
-}
-
-fn neighbors(group: Change, forms: [Word], offset: i8) -> Word {
-  sources = group.sources()
-  var found = Word()
-  for form in forms {
-    for at, letter in form {
-      if sources.has(letter) and form.get(at + offset) is some(near) { found.push_unique(near) }
-    }
-  }
-
-  found
-}
-
-fn single_conditions(letters: [u8]) -> List<Context> {
-  rivals.broad + letters.map(letter => Context.one_of([letter]))
-}
-
-fn either_of_two(letters: [u8]) -> List<Context> {
-  var found = List<Context>()
-  for at, second in letters {
-    for first in letters[..at] { found.push(:one_of([first, second])) }
-  }
-
-  found
 }
 
 // The forms after one more change, or none if the later shifts couldn't then put an example right.
