@@ -5,7 +5,7 @@ import ./history { Pair, Theory }
 import ./lexicon { Entry }
 import ./lineage { Lineage, Role }
 import ./rivals
-import ./theories
+import ./theories { Verdict }
 import ./village { Street, Village }
 
 pub type Number = Int where it >= 1
@@ -175,9 +175,11 @@ fn Dig.take_examples(edit self, signs: [Word], higher: [Street], depth: Size) ->
 
   // This has to come last, since any new example can suggest a new theory.
   loop {
-    standing = try @misreadings(signs, @visible(examples, higher), depth)
-    if standing.is_empty() { return examples }
-    if not @refute(standing, edit examples, depth) { return none }
+    match @judge(signs, @visible(examples, higher), depth) {
+      :settled => return examples
+      :in_doubt(standing) => if not @refute(standing, edit examples, depth) { return none }
+      :unexplained => return none
+    }
   }
 }
 
@@ -187,6 +189,8 @@ fn Dig.take_plain_example(edit self, role: Role, depth: Size) -> Word? {
   @unused.remove(at).word
 }
 
+// There's no village yet for above_water.stet to read. This order decides which theory is refuted
+// first, so another would give a village other words.
 fn Dig.visible(self, examples: [Word], higher: [Street]) -> List<Pair> {
   history.pairs(@changes, examples + higher.flat_map(street => street.examples))
 }
@@ -199,11 +203,11 @@ fn Dig.misreading_rivals(self, signs: [Word], examples: [Pair], depth: Size) -> 
   })
 }
 
-// The same, of theories that follow the notebook but may get all of this street's changes wrong.
-fn Dig.misreadings(self, signs: [Word], examples: [Pair], depth: Size) -> List<Theory>? {
+// Goes by the theories that follow the notebook, but may get all of this street's changes wrong.
+fn Dig.judge(self, signs: [Word], examples: [Pair], depth: Size) -> Verdict {
   notebook = @drawn.cast.filter(each => each.role.street < depth).map(each => each.change)
   new_changes = @drawn.cast.filter(each => each.role.street == depth).map(each => each.change)
-  theories.misreadings(notebook, new_changes, examples, history.pairs(@changes, signs))
+  theories.judge(notebook, new_changes, examples, history.pairs(@changes, signs))
 }
 
 // Adds examples until none of the theories fits them. Returns false if there's no room or no word.

@@ -43,12 +43,12 @@ fn leaving_out(village: Village, higher: Size, depth: Size) -> Village? {
 // Whether each theory that follows the notebook and fits the examples names this street's signs.
 fn is_settled(village: Village, depth: Size) -> Bool {
   notebook = above_water.noted_changes(village, depth)
-  standing = theories.misreadings(
+  verdict = theories.judge(
     notebook,
     above_water.changes(village, depth).filter(rule => not notebook.has(rule)),
     above_water.examples(village, depth),
     history.pairs(village.history, village.streets[depth].signs),
-  ) else return false
+  )
 
-  standing.is_empty()
+  verdict is :settled
 }

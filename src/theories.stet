@@ -1,40 +1,43 @@
-// Searches for the theories that a player could hold on a street. The notebook gives the higher
-// streets' changes, and the examples show where some more letters end up. That leaves how they get
-// there: the grouping into changes, the settings and the order. A theory can have all of it wrong.
+// Judges whether a street's examples settle its signs, as rule 7 of NOTES.md asks. The notebook
+// gives the higher streets' changes, and a theory can have all of this street's wrong.
 import ./change { Change, Shift, Word }
 import ./history { Pair, Theory }
 import ./rivals
 import ./setting
 
-// Theories that fit every example and misname a sign. The list is empty only if no slate does that
-// which rule 7 of NOTES.md covers. Otherwise it may have just some, so search again after adding an
-// example. Returns none if no likely theory fits at all, as when the only example of a shift hides
-// it behind another change.
-pub fn misreadings(
+pub type Verdict =
+  // No theory that rule 7 covers fits every example and misnames a sign.
+  | settled
+  // These do. There may be more, so judge again after adding an example.
+  | in_doubt(List<Theory>)
+  // No likely theory fits at all, as when a shift's only example hides it behind another change.
+  | unexplained
+
+pub fn judge(
   notebook: [Change],
   new_changes: [Change],
   examples: [Pair],
   signs: [Pair],
-) -> List<Theory>? {
+) -> Verdict {
   require new_changes.size is 1 | 2
 
   shown = new_changes.flat_map(rule => rule.shifts).filter(shift => is_shown(shift, examples))
   likely = with_detours(shown, notebook)
   widely = likely.flat_map(shifts => groupings(shifts, new_changes.size)).flat_map(widened)
   found = fitting(notebook, widely, examples, signs)
-  if found.is_empty() { return none }
+  if found.is_empty() { return :unexplained }
 
   // A village's examples are picked to refute this list. So the unlikely theories wait until it's
   // empty, and have no say in the words of a village that refutes them anyway.
-  standing = misnaming(found, signs)
-  if not standing.is_empty() { return standing }
+  verdict = verdict_on(found, signs)
+  if verdict is not :settled { return verdict }
 
   noted = notebook.flat_map(rule => rule.shifts)
   unlikely = possible_shifts(shown.map(shift => shift.from), noted, examples)
     .filter(shifts => not likely.has(shifts))
     .flat_map(shifts => groupings(shifts, new_changes.size))
     .filter(groups => groups.all(can_be_written))
-  misnaming(fitting(notebook, unlikely, examples, signs), signs)
+  verdict_on(fitting(notebook, unlikely, examples, signs), signs)
 }
 
 // The theories that fit the examples, and add one of these lists of groups to the notebook.
@@ -54,8 +57,9 @@ fn fitting(
   found
 }
 
-fn misnaming(found: [Theory], signs: [Pair]) -> List<Theory> {
-  found.filter(theory => not signs.all(sign => sign.fits(theory)))
+fn verdict_on(fitting_theories: [Theory], signs: [Pair]) -> Verdict {
+  misnaming = fitting_theories.filter(theory => not signs.all(sign => sign.fits(theory)))
+  if misnaming.is_empty() { :settled } else { :in_doubt(misnaming) }
 }
 
 fn is_shown(shift: Shift, examples: [Pair]) -> Bool {

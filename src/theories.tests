@@ -7,11 +7,10 @@ const softening = becomes("k", "c", right: one_of("i"))
 // The wrong names that the sign could be given. The truth is the new changes and then the notebook.
 fn wrong_names(sign: Str, new_changes: [Change], notebook: [Change], examples: Str) -> List<Text> {
   truth = new_changes + notebook
-  pairs = "{sign} {examples}".words().map(word => {
-    Pair { word: letters(word), modern: history.modern(truth, word) }
-  })
-
-  found = misreadings(notebook, new_changes, pairs[1..], pairs[..1]) else panic("the truth fits")
+  pairs = history.pairs(truth, "{sign} {examples}".words().map(word => letters(word)))
+  verdict = judge(notebook, new_changes, pairs[1..], pairs[..1])
+  if verdict is :settled { return [] }
+  :in_doubt(found) = verdict else panic("the truth fits")
   Set.of(found.map(theory => spell(history.modern(theory, sign)))).keys().sorted()
 }
 
@@ -50,7 +49,7 @@ test "a letter that's lost may seem to have turned into one that's lost later" {
 
 test "examples that no theory fits don't pass for ones that settle the signs" {
   hidden = [Pair { word: letters("pula"), modern: letters("vula") }]
-  expect misreadings([becomes("p", "f")], [becomes("f", "v")], hidden, hidden) is none
+  expect judge([becomes("p", "f")], [becomes("f", "v")], hidden, hidden) is :unexplained
 }
 
 // With so few letters, one change often takes up what another has made.
@@ -114,7 +113,7 @@ test "whatever slate fits the examples and misnames a sign, the search doesn't c
     truth = draw_theory(notebook, sources, lines, edit rng)
     slate = draw_theory(notebook, sources, rng.between(1, lines), edit rng)
 
-    pairs = short_words.map(word => Pair { word, modern: history.modern(truth, word) })
+    pairs = history.pairs(truth, short_words)
     examples = pairs.filter(pair => pair.fits(slate))
     are_seen = sources.all(letter => {
       examples.any(pair => pair.word.has(letter) and not pair.modern.has(letter))
@@ -124,8 +123,8 @@ test "whatever slate fits the examples and misnames a sign, the search doesn't c
     if not are_seen or signs.is_empty() { continue }
 
     new_changes = truth.filter(rule => not notebook.has(rule))
-    standing = misreadings(notebook, new_changes, examples, [signs[rng.below(signs.size)]])
-    expect standing is some(found) and not found.is_empty()
+    verdict = judge(notebook, new_changes, examples, [signs[rng.below(signs.size)]])
+    expect verdict is :in_doubt(found) and not found.is_empty()
     checked += 1
   }
 }
