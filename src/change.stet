@@ -3,6 +3,8 @@
 
 pub type Word = List<u8>
 
+pub const alphabet = "abcdefghijklmnopqrstuvwxyz"
+
 // Short enough to fit on a sign.
 pub const max_word_size = 9
 
@@ -19,6 +21,8 @@ pub fn letters(text: Str) -> Word { copy text.bytes }
 pub fn spell(word: [u8]) -> Text { word.utf8_lossy() }
 
 pub fn is_vowel(letter: u8) -> Bool { letter is 'a' | 'e' | 'i' | 'o' | 'u' }
+
+pub fn count_of(letter: u8, word: [u8]) -> Size { word.count(each => each == letter) }
 
 // Each letter of `from` becomes the one at the same place in `to`.
 pub fn becomes(
@@ -37,6 +41,13 @@ pub fn lost(from: Str, left: Context = :anything, right: Context = :anything) ->
 }
 
 pub fn one_of(text: Str) -> Context { :one_of(letters(text)) }
+
+// "e is lost at the end" is easily taken for "any vowel is lost at the end".
+pub fn with_whole_class_lost(rule: Change) -> Change? {
+  shift = try rule.shifts.first_where(each => each.to is none)
+  class = alphabet.bytes.filter(letter => is_vowel(letter) == is_vowel(shift.from))
+  Change { ..rule, shifts: class.map(letter => Shift { from: letter, to: none }) }
+}
 
 // The letters that the change acts on.
 pub fn Change.sources(self) -> Word { @shifts.map(shift => shift.from) }

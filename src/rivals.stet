@@ -1,7 +1,8 @@
-// The wrong theories that a careful player might hold. One example of a change is seldom enough to
-// work it out: kira → cira doesn't say what happens to kano. So a village gets examples that refute
-// these.
-import ./change { Change, Context, Shift, is_vowel }
+// The wrong theories that a careful player might hold, each one slip away from the truth. One
+// example of a change is seldom enough to work it out: kira → cira doesn't say what happens to
+// kano. So a village gets examples that refute these, and a wrong name is traced to one. This is a
+// quick list. The full search that rule 7 of NOTES.md needs is in theories.stet.
+import ./change { Change, Context, alphabet, with_whole_class_lost }
 import ./history { Theory }
 import ./setting { broad }
 
@@ -9,8 +10,6 @@ pub type Mistake = wrong_order | missed_change | wrong_setting | lost_too_much
 
 // A history that differs from the true one in one way.
 pub data Rival { mistake: Mistake, changes: Theory }
-
-pub const alphabet = "abcdefghijklmnopqrstuvwxyz"
 
 // Wrong orders come first, then changes that are left out, and then those that are misread.
 pub fn of(truth: [Change]) -> List<Rival> {
@@ -95,11 +94,4 @@ fn in_other_settings(rule: Change) -> List<Change> {
   }
 
   others
-}
-
-// "e is lost at the end" is easily taken for "any vowel is lost at the end".
-pub fn with_whole_class_lost(rule: Change) -> Change? {
-  shift = try rule.shifts.first_where(each => each.to is none)
-  class = alphabet.bytes.filter(letter => is_vowel(letter) == is_vowel(shift.from))
-  Change { ..rule, shifts: class.map(letter => Shift { from: letter, to: none }) }
 }

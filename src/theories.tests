@@ -1,5 +1,5 @@
 import random { Rng }
-import ./change { Context, becomes, letters, lost, one_of, spell }
+import ./change { Context, Shift, Word, becomes, letters, lost, one_of, spell }
 import ./model
 
 const softening = becomes("k", "c", right: one_of("i"))
