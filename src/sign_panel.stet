@@ -5,7 +5,8 @@ import ./app { App, Miss }
 import ./change { spell }
 import ./first_hint
 import ./game { Game }
-import ./history { Pair }
+import ./history
+import ./lettering { arrow, pair }
 import ./rivals { Mistake }
 import ./story
 import ./styles
@@ -102,14 +103,6 @@ fn explain(miss: Miss) {
   }
 }
 
-pub fn pair(example: Pair) -> List<Run> {
-  [
-    Run { text: spell(example.word), style: styles.old_word },
-    Run { text: " → ", style: styles.muted },
-    Run { text: spell(example.modern), style: styles.modern_word },
-  ]
-}
-
 // The sign's name at each stage of its history.
 fn derivation(game: Game) -> List<Run> {
   sign = game.sign()
@@ -117,7 +110,7 @@ fn derivation(game: Game) -> List<Run> {
   var runs: List<Run> = [Run { text: spell(sign), style: styles.old_word }]
   for at, step in steps {
     style = if at == steps.size - 1 { styles.modern_word } else { styles.plain }
-    runs.push(Run { text: " → ", style: styles.muted })
+    runs.push(arrow)
     runs.push(Run { text: spell(step.form), style })
   }
 

@@ -1,13 +1,14 @@
 // The slate as it's drawn, and its keys. Nothing here is handed the game.
 import extra/term_ui as ui
 import extra/tui { Run }
-import ./change { spell }
 import ./excavate { max_example_size }
 import ./history
 import ./keys { is_letter_pressed }
+import ./lettering { form, pair }
 import ./remarks
 import ./slate { Slate, Trial, max_own_lines }
 import ./styles
+import ./window { Screen, size_warning }
 
 // One look at the slate, from = to Esc. `line` and `example` are the ones that are picked.
 pub data Visit {
@@ -22,15 +23,15 @@ pub data Visit {
 // What's being written in place of the line at `at`, or below the last line.
 pub data Draft { at: Size, text: Text }
 
-// These have room for the longest line, and for four examples below the most lines.
-const min_columns = 80
-const min_rows = 24
-
 pub const examples_width = 48
 
 pub fn show(edit slate: Slate, edit visit: Visit, columns: Size, rows: Size) {
-  is_small = columns < min_columns or rows < min_rows
-  title = if is_small { "Best in a window of 80 by 24" } else { "Slate · * marks your own lines" }
+  title = if Screen.slate.fits(columns, rows) {
+    "Slate · * marks your own lines"
+  } else {
+    size_warning
+  }
+
   ui.dialog("slate", title, width: :fixed(columns), height: :fixed(rows), () => {
     if visit.draft is none { lines(slate, edit visit) } else { editor(edit slate, edit visit) }
     ui.separator()
@@ -157,13 +158,8 @@ fn count(trials: [Trial]) -> Text {
 }
 
 fn trial_row(trial: Trial) {
-  var runs: List<Run> = [
-    if trial.fits { Run { text: "✓ " } } else { Run { text: "✗ ", style: styles.warning } },
-    Run { text: form(trial.example.word).pad_end(max_example_size), style: styles.old_word },
-    Run { text: " → ", style: styles.muted },
-    Run { text: form(trial.example.modern).pad_end(max_example_size), style: styles.modern_word },
-  ]
-
+  mark = if trial.fits { Run { text: "✓ " } } else { Run { text: "✗ ", style: styles.warning } }
+  var runs = [mark] + pair(trial.example, max_example_size)
   if not trial.fits {
     runs.push(Run { text: "  but the lines give ", style: styles.muted })
     runs.push(Run { text: form(trial.outcome), style: styles.warning })
@@ -187,10 +183,6 @@ fn steps(slate: Slate, word: [u8], takes_focus: Bool) {
       ui.label("{form(taken[at].form)} by line {taken[at].turn + 1}")
     })
   })
-}
-
-fn form(word: [u8]) -> Text {
-  if word.is_empty() { "(nothing)" } else { spell(word) }
 }
 
 // These are the same in every village, so they're no hint.

@@ -1,7 +1,7 @@
 // Works the slate from the keyboard, and reads its screen.
 import extra/term_ui { highlighted_text }
 import ./app { App }
-import ./change { Change, becomes, one_of }
+import ./change { Change, becomes, one_of, spell }
 import ./fixtures { hamlet, street_of }
 import ./game { Tally }
 import ./keyboard { backspace, clear, down, escape, home, left, pasted, right, shift_tab, up }

@@ -6,12 +6,14 @@ import ./app { App, is_misled, is_same_but_for_slate }
 import ./change { max_word_size }
 import ./game { Game, keeps_progress, right_name }
 import ./keys { is_letter_pressed }
+import ./lettering
 import ./notebook
 import ./picture
 import ./sign_panel
 import ./slate_panel
 import ./story
 import ./styles
+import ./window { Screen, size_warning }
 import ./word_list
 
 // The notebook's border and all of a village's changes.
@@ -22,10 +24,6 @@ const tall_screen = 32
 
 // With fewer columns than this, the picture gives up its room to the words.
 const wide_screen = 80
-
-// In a smaller window than this, the game still plays, but some text is cut off.
-const min_columns = 68
-const min_rows = 23
 
 // A larger window gets margins, so that the words stay near the sign.
 const max_columns = 88
@@ -58,10 +56,10 @@ fn show_slate(edit state: App, columns: Size, rows: Size) {
 }
 
 fn page(state: App, columns: Size, rows: Size) {
-  if columns < min_columns or rows < min_rows {
-    ui.label(" Best in a window of 80 by 24", style: styles.warning)
-  } else {
+  if Screen.page.fits(columns, rows) {
     header(state)
+  } else {
+    ui.label(" {size_warning}", style: styles.warning)
   }
 
   (is_tall, is_wide) = (rows >= tall_screen, columns >= wide_screen)
@@ -139,7 +137,7 @@ fn arrival(game: Game) {
     ui.column(() => {
       for each in returns {
         lead = Run { text: "Also found on {story.places[each.depth].name}: " }
-        ui.styled_text([lead] + sign_panel.pair(each.example))
+        ui.styled_text([lead] + lettering.pair(each.example))
       }
     })
   })

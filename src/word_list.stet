@@ -3,9 +3,9 @@ import extra/term_ui as ui
 import extra/tui { Run }
 import ./above_water
 import ./app { App }
-import ./change { spell }
 import ./excavate { max_example_size }
 import ./history { Pair }
+import ./lettering { pair }
 import ./story
 import ./styles
 
@@ -28,16 +28,9 @@ fn street_words(place: story.Place, examples: [Pair]) {
     ui.row(() => {
       for at in first..min(first + 2, examples.size) {
         meaning = Run { text: " {place.meanings[at]}", style: styles.muted }
-        ui.styled_text(pair(examples[at]) + [meaning], wraps: false, width: :percent(50))
+        runs = pair(examples[at], max_example_size) + [meaning]
+        ui.styled_text(runs, wraps: false, width: :percent(50))
       }
     })
   }
-}
-
-fn pair(example: Pair) -> List<Run> {
-  [
-    Run { text: spell(example.word).pad_end(max_example_size), style: styles.old_word },
-    Run { text: " → ", style: styles.muted },
-    Run { text: spell(example.modern).pad_end(max_example_size), style: styles.modern_word },
-  ]
 }

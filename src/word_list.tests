@@ -1,3 +1,4 @@
+import ./change { spell }
 import ./excavate { excavate }
 import ./keyboard { down, escape, right, up }
 import ./model
