@@ -3,9 +3,9 @@ import extra/term_ui as ui
 import extra/tui { Run }
 import ./excavate { max_example_size }
 import ./history
-import ./keys { is_letter_pressed }
 import ./lettering { form, pair }
 import ./remarks
+import ./shortcuts { is_letter_pressed }
 import ./slate { Slate, Trial, max_own_lines }
 import ./styles
 import ./window { Screen, size_warning }
