@@ -67,6 +67,8 @@ pub fn Game.examples(self) -> List<Pair> { above_water.examples(@village, @depth
 // The changes that the finished streets have shown, the earliest first. The present street's are
 // for the player to find, until its families are home.
 pub fn Game.notebook(self) -> List<Change> {
+  claim every note in result { @village.history.has(note) }
+
   if @is_street_home() { return above_water.changes(@village, @depth) }
   above_water.noted_changes(@village, @depth)
 }
