@@ -1,125 +1,106 @@
 # Names From the Drowned Village
 
-A language puzzle for the terminal. A drought uncovers a village whose signs are in an old form of an invented language. You see a few old words beside their modern forms, work out how the sounds changed, and type the modern name on each sign so that a family can claim its house.
+This is a terminal puzzle for anyone who likes working out how a language has changed. A drought uncovers a village whose signs are in an old form of an invented language. You compare a few old words with their modern forms, and type the modern name on each sign so that a family can claim its house.
 
-    kiwifa → ciwifa    rakir → racir    kuyur → kuyur        kiska → ?
+Each village has its own language, with eight sound changes, and 21 houses on six streets. Every street brings one or two of the changes, and only from the third street on does their order matter.
 
-A village has 21 houses on six streets, and eight sound changes. Each street brings one or two more, and from the third street on, their order matters.
-
-## Build and play
+## Build it, and claim your first house
+Use a window of at least 80 by 24.
 
     stet build -o tmp/drowned-village
-    tmp/drowned-village                          # village 1
-    tmp/drowned-village --village 7 --street 3   # another language, from its third street
-    tmp/drowned-village --village 6 --hard       # with fewer examples
+    tmp/drowned-village
 
-Use a window of at least 80 by 24. Nothing is saved, but on leaving, the game prints the options that bring you back to your street.
+1. Press Enter twice, to go through the story to the shepherd's hut. Its sign says `kiska`, and these examples are below it:
+
+       kiwifa → ciwifa hill     kistan → cistan wind
+       kuyur  → kuyur  sheep    kekaim → kekaim stone
+       rakir  → racir  lark
+
+2. It looks as if k became c, so type `cisca` and press Enter. The game answers:
+
+       Nobody answers to cisca.
+
+       A change depends on where its letter stands.
+       Look again at kekaim → kekaim
+
+3. That word kept each k, because k became c only before i. Press Backspace twice, type `ka` and press Enter. The screen shows `ciska ✓`, and the house is claimed.
+
+Enter then takes you to the next house. Once a street's families are all home, its changes go into your notebook, and the water falls to the next street.
 
 | Key | What it does |
 |-|-|
-| letters, Backspace | Spell the name |
-| Enter | Call the name out, or go on |
-| ← → | Try another house on the street |
-| ↑ ↓ | Scroll the examples |
-| Tab | Switch between the examples and the notebook of changes from finished streets |
-| ? | Get a hint: first the examples to compare, then the changes, then the answer |
-| = | Open the slate, while your street has an unclaimed house |
-| Esc | Leave |
+| ← → | Try another house on the street. |
+| ↑ ↓ | Scroll the examples. |
+| Tab | Switch between the examples and the notebook. |
+| ? | Get a hint: first the examples to compare, then the changes, then the answer. |
+| = | Open the slate. |
+| Esc | Leave. |
+
+To start somewhere else, add options such as `--village 7 --street 3`. Nothing is saved, not even the slate, but when you leave, the game prints the options that bring you back to your street.
 
 A wrong name gets an example to look at again, or else is told how much of its start was right. The game knows your theory only if you have a line of your own on the slate, and the slate's lines give the name that you call. Otherwise it can only guess, even with `--hard`, and may send you to an example that your theory explains.
 
-## Hard mode
-With `--hard`, each street leaves out its last example. It's then not in the word list, on the slate, in a hint or in the answer to a wrong name. The changes, signs, names, story and notebook are the same. The top row ends in "· hard", and the mode carries on to the next village, and into the options that bring you back.
-
-The puzzle stays fair, so an example is left out only until a sign needs it, to show a change or to rule out a wrong theory. In villages 1 to 4,000:
-- 54% of streets lose their last example for the whole village. In villages 50, 90 and 101, all six do.
-- 45% keep it, since their own signs need it. Village 1's first street is one, and in 17 villages, such as 53, all six are.
-- The rest get it back on a deeper street, as village 6 gets satal back on its fourth. On arriving there, you're told under the story: "Also found on Market Street: satal → hatal".
-
 ## The slate
-The slate tries your theory on every example above water. It starts with the notebook's changes, which you can't alter. You can add up to six lines of your own, marked `*`, and put them anywhere among the rest. Each example goes through the lines from top to bottom, and those that don't come out as their modern forms are listed first.
+The slate tries your theory on the examples, and lists those that don't fit first. At the first house, press `=` and then `a`, type `k becomes c before i` and press Enter. It says "5 of 5 examples fit".
 
-     3.  k becomes c before i
-     4.* e becomes i before m or n
-    15 of 16 examples fit                            Steps of raukem
-    ✗ raukem → raucim  but the lines give raukim     raukim by line 4
-
-Using it is neither a hint nor a call. It never works out a sign, and a wrong theory can fit too. Your lines stay from house to house, and are gone on the next street.
+It starts with the notebook's changes, which you can't alter. You can put up to six lines of your own, marked `*`, anywhere among them, and they stay until the next street. Each example goes through the lines from top to bottom. Using the slate is neither a hint nor a call.
 
 | Key | What it does |
 |-|-|
-| a | Add a line at the end. Enter keeps it, and Esc abandons it |
-| e, x | Edit or delete the picked line |
-| u, d | Move it up or down |
-| ↑ ↓ | Pick a line or an example, or scroll the example's steps |
-| Tab | Go between the lines, the examples and the steps |
-| Esc | Go back to where you were |
+| a | Add a line at the end. Enter keeps it, and Esc abandons it. |
+| e, x | Edit or delete the picked line. |
+| u, d | Move it up or down. |
+| ↑ ↓ | Pick a line or an example, or scroll the example's steps. |
+| Tab | Go between the lines, the examples and the steps. |
+| Esc | Go back to where you were. |
 
-A line is in the notebook's words, and has up to 70 characters. Capitals and extra spaces don't matter.
+A line has up to 70 characters, in which capitals and extra spaces don't matter.
 - It starts like "k becomes c", "b, d become p, t", "h is lost" or "m, n are lost".
-- Then comes "everywhere" (or nothing), "between vowels", a left side, a right side, or left "and" right.
+- Then comes its setting: "everywhere" (or nothing), "between vowels", a left side, a right side, or left "and" right.
 - A left side is "at the start" or "after X", and a right side is "at the end" or "before X". X is "a vowel", "a consonant", a letter, or letters joined by "or".
 
-Some theories are of a kind that no village has, and can fit every example and still be wrong. The slate tries them as usual, and remarks on them below the examples:
-- Two lines, yours or the notebook's, list the same letter as one that changes.
-- A setting names three or more different letters on one side, or two on one side with any condition on the other.
+Some kinds of wrong theory can fit every example and still misname a sign. The slate remarks on two of them: lines that act on the same letter, and a setting that's more involved than any village has. The other kinds have more changes than the street brings, act on a letter that you haven't seen change, go against the notebook, or can't be written on the slate at all.
 
-## What's proved
-An example is "above water" if it's on your street or a higher one, and hard mode isn't leaving it out.
-- The modern form of a word is what's left after the village's changes, in their one order. A change treats each letter by that letter and its two neighbors alone. It never lengthens a word, or alters one that has none of its letters.
-- Each change that the sign in front of you needs shows in an example above water. If a change covers several letters, or names several neighbors, the example has the same ones as the sign.
-- Typing a sign's modern name and pressing Enter claims that house. No other key or name claims any, and the modern name is never called wrong.
-- No key takes a claim away or alters a claimed house, on your street or one that you've passed, until Enter at the ending starts the next village. The final count has every house that you claimed.
-- You go down only when every house on your street is claimed, and then Enter takes you on. The ending waits for the last street. `--street` can start you lower.
-- A house's hint moves on only when you press `?` there, one step at a time.
-- The first hint's examples are above water, and between them they show each change that the sign needs, on the same letters as in the sign.
-- Each line of the first hint has an example in which its change does more than undo an earlier one, if any example above water is like that. That there always is one, and telling what only undoes a change, are only tested.
-- The second and third hints are made from exactly the changes that the sign needs, in order.
-- If the game says that your wrong name is the old one, or that it begins rightly, that's true. If it tells you to look again at an example, that example is above water.
-- If you have a line of your own on the slate, and the slate's lines turn the sign into the name that you call, you're never told to look again at an example that they fit.
-- On the slate, an example fits exactly when its lines' changes, in order, turn the old form into the modern one. Each of the slate's examples is listed once, with the misfits first. Reading a line's words as a change is only tested.
-- The slate finds a remark whenever two lines list the same letter or a setting is too involved, and the lines and the letter that it names are right. Telling which settings are too involved is only tested.
-- A fresh slate has just the changes that the notebook lists, and only examples that are above water, with their true modern forms. That the notebook lists just the finished streets' changes is only tested.
-- Adding, editing, deleting or moving a line leaves the notebook's lines and their order alone, and you never have more than six of your own. No key outside the slate alters it until the next street or village, where your lines are gone.
-- Opening the slate and working on it alter nothing else: not the language, a house, a hint, the final count or the name that you're typing.
-- With `--hard`, a village has the same changes and signs, and so the same modern names. No key switches the mode, even at the ending.
-- Only a street's last example can be missing, the others keep their order, and one that you've seen stays on deeper streets. Which ones are missing with `--hard`, and that none is without it, is only tested.
+## Hard mode
+With `--hard`, each street leaves out its last example until a sign needs it. Nearly half of all streets need theirs at once, as village 1's first does, so try `--village 6 --hard`. If an example comes back on a deeper street, you're told as you arrive.
 
-These proofs cover what the game does once it has a key, and the facts that it works out. Reading the options and the keyboard, the question on leaving, and getting those facts onto the screen in the right words are only tested.
+The changes, signs, names, story and notebook are the same, but a wrong theory of the kinds above may have lost the one example that refuted it. The top row ends in "· hard", and the mode carries on to the next village and into the options that bring you back.
 
-## What's checked whenever a village is made
-A village that fails one of these checks is thrown away, and another is drawn.
-- No sign needs a change before an example shows it, and each name is one to nine small letters. This check is proved exact, and the proofs above rest on it.
-- A theory that fits every example gives the right names, if it's of one of these two kinds. This check is only tested.
-  - It's a slate that draws no remark, has no more lines of your own than the street brings changes, and acts only on letters that you've seen change. Your lines can turn those into any letters, and stand anywhere in the order (src/theories.stet).
-  - It makes one slip from a list of likely ones, even about a change in the notebook. The slips include leaving a change out, moving it in the order, and mistaking where it applies (src/rivals.stet).
+## What is proved
+The proofs cover what the game does once it has a key, and the facts that it works out. `stet prove --thorough` checks them. An example is "above water" if it's on your street or a higher one, and hard mode isn't leaving it out.
+- Every word goes through the village's changes in their one order, and a change goes by a letter and its two neighbors alone.
+- Each change that your sign needs shows in an example above water, on the same letters as in the sign. The game checks this whenever it makes a village or leaves an example out, and that check is proved exact.
+- Typing a sign's modern name and pressing Enter claims that house, and nothing else claims any. A claimed house stays claimed until the next village, and is in the final count.
+- You go down only when every house on your street is claimed, and then Enter takes you on.
+- A house's hint moves on only when you press `?` there, one step at a time. The first hint's examples are above water, and show each change that the sign needs. They show it doing more than undoing another, if any example above water does. The steps behind the other hints are exactly the sign's changes, in order.
+- If you're told that a wrong name is the old one, or how much of its start is right, that's true. An example that you're sent to is above water, and if the game knows your theory, it isn't one that the theory fits.
+- On the slate, an example fits exactly when the lines' changes turn its old form into its modern one. The slate finds a remark just when two lines act on the same letter or a setting is too involved.
+- A fresh slate has just the notebook's changes, and only examples that are above water. Working on it alters neither those nor the rest of the game, and no key outside it alters your lines until the next street.
+- Hard mode has the same changes and signs, and no key switches it. Only a street's last example can be missing, and one that you've seen stays.
 
-  Other theories can still fit and give a wrong name: one that draws a remark, one with more changes, one that acts on a letter which you haven't seen change, or one that goes against the notebook and is wrong in two ways. NOTES.md has examples.
-
-Hard mode repeats the first check, and the second for the first kind of theory, on each street where it would leave an example out. If either fails, the example is shown. It doesn't keep one just to refute the second kind.
-
-## What's only tested
-- That a change picks out the right neighbors, such as a vowel or the end of the word, and that its letters and named neighbors are told apart. The claims share that code, so it's compared with a plain model.
-- That Enter leads from the story to the houses, that ← and → reach every house, that Backspace erases a letter, that `?` gives a hint at all, the count of names found at the first call, and the options that are printed on leaving.
-- That a number yields a village at all, that each street adds the changes that its story tells of, that order plays no part on the first two, and that deep signs need chains of two and three changes.
-- That the examples settle each sign. For the first kind of theory, a separate solver is given only the notebook, the examples and the number of new changes, and has to find just the true names. The game's own search is also tried against slates that are drawn at random, in small made-up languages. For the second kind, the test uses the game's own list.
-- That words are easy to say, and have none of a list of rude pieces. No such list is complete.
-- That the arrows reach every example above water, at 80 by 24 and two other sizes.
-- That the hints, the notebook and the reasons for a wrong name are true as they're drawn, and that the example for a wrong name refutes the simple theories that give that name, if any one example does. These tests read the screens of whole villages.
-- That where your lines fit the example that the game would point to, you're told how much of the start was right, and that the slate alters no other answer.
-- That the slate accepts every sentence that the notebook can show, with the same meaning, and refuses what's outside its grammar.
-- That the slate has every example above water, in the word list's order, that its keys do what they say, and that its count and steps are true as they're drawn. At 80 by 24, all its lines are in view, and every example and step can be reached.
-- That the slate's remarks are true of every village, that a refusal or the help comes before one, and that the help suggests no setting that draws one.
-- That the slate gives nothing away. Its code is handed only the notebook and the examples, and its screen is compared across houses, hints, and two villages that differ only in what's hidden.
-- That in hard mode the solver still finds just the true names, and that a last example appears only on a street that can't do without it. Also that the notebook and the second and third hints are as usual, that the word list and the slate have the same examples however you reach a street, and that nothing is left out without `--hard`.
-- That arriving at a street shows just the examples that have come back there, with room for all of them.
-
-The tests make villages 1 to 32 and a few others. They read the first hint in all 32, and the other screens in the first four to twelve. In hard mode, they read the answers to wrong names in the first twelve, and the other screens in a few.
+## What is only tested
+`stet test --thorough --scripts` runs the tests. They make villages 1 to 32 and a few others, and play some of them by reading the screen.
+- The examples settle each sign, so a slate that fits them gives the right names unless it's of the kinds above. The game searches for wrong theories whenever it makes a village or leaves an example out, and a separate solver checks the result. Without `--hard`, the examples also refute each of a list of likely slips that would misname a sign, even about a change in the notebook.
+- A number yields a village, whose streets bring the changes that their stories tell of. Its words are easy to say, and have none of a list of rude pieces, though no such list is complete.
+- The game rightly tells which neighbors a change picks out, when a change only undoes another, and which settings are too involved. The proofs share that code, so it's compared with a plain model.
+- Each line of the first hint does have an example that does more than undo a change, and the example for a wrong name refutes the simple theories behind it, if any one example does.
+- The notebook has just the finished streets' changes, and the word list and the slate have every example above water.
+- The slate reads each line as it's meant, gives nothing away, and makes only remarks that are true of every village.
+- Hard mode leaves out just the examples that it can, and announces those that come back. Without it, none is left out.
+- The options, the other keys and the count of names found at the first call work as described, and each screen puts the game's facts in the right words.
 
 ## The code
-| In src/ | What it has |
+NOTES.md has the rules that the code has to keep.
+
+| In src/ | What they do |
 |-|-|
-| change, history, wording, reading | Sound changes, their order, and their English, written and read |
-| lineage, lexicon, rivals, theories, excavate, hard_mode | Making a village from its number, and choosing the examples to leave out |
-| village, game, advice, slate, remarks | The fairness rule, the player's progress, help, and trying a theory |
-| app, view, keys, sign_panel, slate_panel, word_list, notebook, picture, styles, story | The screen, the keys and the prose |
+| change, setting, history, wording, reading | They define sound changes and their order, and write and read them in English. |
+| lineage, lexicon, excavate, hard_mode | They make a village from its number, and choose the examples to leave out. |
+| rivals, theories, outline, search | They find the wrong theories that the examples have to refute. |
+| village, above_water, game | They hold the puzzle, the examples and notes that a player has, and the progress. |
+| wrong_name, first_hint, slate, remarks | They help the player. |
+| main, app, keys, shortcuts | They run the game, and read its keys. |
+| view, story_panel, sign_panel, slate_panel, word_list, notebook, picture | They lay the screen out, and draw its parts. |
+| story, lettering, styles, window | They have the prose, the look and the sizes that those parts share. |
+
+Each module's tests are beside it. The other .tests files are helpers (fixtures, keyboard, player and slate_sight), whole games (playthrough and hard_play), or independent readings of the rules (model, solver and fairness), which must stay separate from the code that they check.

@@ -1,6 +1,6 @@
-// Plays the built program, PROGRAM, on a terminal of its own: every house of the first village, by
-// following the last hint, and the fullest slate on its last street. Then, in hard mode, the last
-// street of the village with the largest number.
+// Plays the built program, PROGRAM, on a terminal of its own: README.md's first house, then every
+// house of the first village, by following the last hint, and the fullest slate on its last street.
+// Then, in hard mode, the last street of the village with the largest number.
 import exec
 import net
 import tasks
@@ -68,8 +68,22 @@ fn claim_houses(terminal: net.Conn, edit screen: tui.Pane, houses: Int) {
   }
 }
 
+fn follow_the_readme(terminal: net.Conn, edit screen: tui.Pane) {
+  wait_for(terminal, edit screen, "The drought")
+  press(terminal, edit screen, "\r\r", "║  kiska  ║")
+  wait_for(terminal, edit screen, "kuyur  → kuyur  sheep    kekaim → kekaim stone")
+  press(terminal, edit screen, "cisca\r", "Look again at kekaim → kekaim")
+  press(terminal, edit screen, "\x7f\x7fka\r", "ciska ✓")
+  press(terminal, edit screen, "=ak becomes c before i\r", "5 of 5 examples fit")
+  press(terminal, edit screen, "\x1b", "Enter go on")
+}
+
 fn main() {
   program = Env.get("PROGRAM") else panic("PROGRAM isn't set")
+  session("{program}", "--village 1 --street 1", (terminal, edit screen) => {
+    follow_the_readme(terminal, edit screen)
+  })
+
   session("{program}", "--village 2 --street 1", (terminal, edit screen) => {
     wait_for(terminal, edit screen, "The drought")
     for depth, houses in [3, 4, 4, 4, 3, 3] {
